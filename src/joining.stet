@@ -12,7 +12,7 @@ pub data ListedRamp { name: Text, kind: RampKind, side: Side, lanes: List<Text> 
 // Reads `LANES [to LANES] [bridge [LEVEL]]`, which pairs the lanes in order.
 pub fn read_feeds(edit statement: Statement) -> List<Listed> {
   from = statement.lanes()
-  to = if statement.eat("to") { statement.lanes() } else { from }
+  to = if statement.eat("to") { statement.lanes() } else { copy from }
   if from.size != to.size {
     fail statement.mistake("a feed needs as many lanes after `to` as before it")
   }
