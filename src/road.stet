@@ -74,4 +74,9 @@ pub fn Joint.new(feeds: [Connection], ramps: [Ramp]) -> Joint {
 
 // `joints[i]` leads from section i to section i + 1.
 pub data Road { sections: List<Section>, joints: List<Joint> }
-  where sections.size == joints.size + 1
+  where sections.size == joints.size + 1,
+    every i in 0..joints.size {
+      every feed in joints[i].feeds {
+        0 <= feed.from < sections[i].lanes.size and 0 <= feed.to < sections[i + 1].lanes.size
+      }
+    }

@@ -1,0 +1,74 @@
+import ./plan
+import ./samples
+
+fn way_through(text: Str, start_lanes: [Int], end_lanes: [Int]) -> List<(Int, Int)>? {
+  road = plan.parse(text).road
+  legs = try best_way(road, Trip { first: 0, last: road.joints.size, start_lanes, end_lanes })
+  legs.map(leg => (leg.enter, leg.leave))
+}
+
+fn two_sections(first: Str, feeds: Str, second: Str) -> Text {
+  "section \"A\" 100m {first}\nfeed {feeds}\nsection \"B\" 100m {second}"
+}
+
+test "a change is made as late as the lines allow" {
+  expect way_through(two_sections("a : b", "a b", "a : b"), [0], [1]) == [(0, 0), (0, 1)]
+  expect way_through(two_sections("a : b", "a b", "a | b"), [0], [1]) == [(0, 1), (1, 1)]
+}
+
+test "solid lines and dividers can make a trip impossible" {
+  expect way_through(two_sections("a || b", "a b", "a | b"), [0], [1]) is none
+  expect way_through(two_sections("a : b", "a b", "a : b"), [], [1]) is none
+}
+
+test "following a fork isn't a lane change" {
+  expect way_through(two_sections("a", "a a to a b", "a | b"), [0], [1]) == [(0, 0), (1, 1)]
+}
+
+// Lists every permitted way to finish the trip, for a driver who enters section `at` in `enter`.
+fn every_way(road: Road, trip: Trip, at: Int, enter: Int) -> List<List<Leg>> {
+  var ways = List<List<Leg>>()
+  section = road.sections[at]
+  for leave in 0..section.lanes.size {
+    if section.lines[min(enter, leave)..max(enter, leave)].any(line => line != :dashed) { continue }
+    leg: List<Leg> = [Leg { enter, leave }]
+    if at == trip.last {
+      if trip.end_lanes.has(leave) { ways.push(leg) }
+      continue
+    }
+
+    for feed in road.joints[at].feeds.filter(each => each.from == leave) {
+      for rest in every_way(road, trip, at + 1, feed.to) { ways.push(leg + rest) }
+    }
+  }
+
+  ways
+}
+
+fn lines_crossed(legs: [Leg]) -> Int {
+  legs.sum(leg => max(leg.enter, leg.leave) - min(leg.enter, leg.leave))
+}
+
+test "the way that's found is the best of all the permitted ones" (
+  seed: u64,
+  skip: u8,
+  starts: u8,
+  ends: u8,
+) {
+  road = samples.random_road(seed)
+  first = Int(skip) % road.sections.size
+  last = max(first, road.joints.size - Int(skip) / 128)
+  start_lanes = lanes_in_mask(road.sections[first], starts)
+  trip = Trip { first, last, start_lanes, end_lanes: lanes_in_mask(road.sections[last], ends) }
+
+  ways = start_lanes.flat_map(lane => every_way(road, trip, first, lane))
+  found = best_way(road, trip)
+  expect found.map(legs => lines_crossed(legs)) == ways.map(legs => lines_crossed(legs)).min()
+  if found is some(legs) { expect ways.has(legs) }
+}
+
+// Picks at least one lane.
+fn lanes_in_mask(section: Section, mask: u8) -> List<Int> {
+  bits = 1 + Int(mask) % ((1 << section.lanes.size) - 1)
+  List.filled_by(section.lanes.size, lane => lane).filter(lane => ((bits >> lane) & 1) == 1)
+}
