@@ -1,6 +1,8 @@
 // Finds a way along the road with the fewest lane changes.
 //
 // It works back from the trip's last section, and notes the best choice in every lane on the way.
+part proofs/routing
+
 import ./road { Joint, Road, Section }
 
 // Starts in one of `start_lanes` of section `first`, and ends in one of `end_lanes` of section
@@ -20,22 +22,76 @@ pub data Choice { lane: Int, changes: Int }
 // entering, it's the lane to leave by. On leaving, it's the lane to follow in the next section.
 pub data Choices { entering: List<Choice?>, leaving: List<Choice?> }
 
+pub spec fn distance(a: Int, b: Int) -> Int { max(a, b) - min(a, b) }
+
+pub spec fn total_changes(legs: [Leg]) -> Int { legs.sum(leg => distance(leg.enter, leg.leave)) }
+
+pub spec fn crosses_only_dashes(section: Section, a: Int, b: Int) -> Bool {
+  0 <= a < section.lanes.size
+    and 0 <= b < section.lanes.size
+    and every i in min(a, b)..max(a, b) { section.lines[i] is :dashed }
+}
+
+pub spec fn is_fed(joint: Joint, from: Int, to: Int) -> Bool {
+  any feed in joint.feeds { feed.from == from and feed.to == to }
+}
+
+// The legs make the whole trip, cross no solid line or divider, and follow the listed feeds.
+pub spec fn is_permitted(road: Road, trip: Trip, legs: [Leg]) -> Bool {
+  trip.last < road.sections.size
+    and legs.size == trip.last - trip.first + 1
+    and trip.start_lanes.has(legs[0].enter)
+    and trip.end_lanes.has(legs[legs.size - 1].leave)
+    and (every i in 0..legs.size {
+      crosses_only_dashes(road.sections[trip.first + i], legs[i].enter, legs[i].leave)
+    })
+    and every i in 0..legs.size - 1 {
+      is_fed(road.joints[trip.first + i], legs[i].leave, legs[i + 1].enter)
+    }
+}
+
 // Returns the leftmost and rightmost lanes that can be reached from `lane` over dashed lines.
 pub fn reach(section: Section, lane: Int) -> (Int, Int) {
   require 0 <= lane < section.lanes.size
+  claim every other: Int {
+    crosses_only_dashes(section, lane, other) == (result.0 <= other <= result.1)
+  }
 
   var left = lane, right = lane
-  while left > 0 and section.lines[left - 1] is :dashed { left -= 1 }
-  while right < section.lines.size and section.lines[right] is :dashed { right += 1 }
+  while left > 0 and section.lines[left - 1] is :dashed {
+    invariant 0 <= left <= lane and every i in left..lane { section.lines[i] is :dashed }
+
+    left -= 1
+  }
+
+  while right < section.lines.size and section.lines[right] is :dashed {
+    invariant lane <= right <= section.lines.size
+      and every i in lane..right { section.lines[i] is :dashed }
+
+    right += 1
+  }
+
   (left, right)
 }
 
 // Of two equally good choices it takes the nearer lane, so a change is put off for as long as it
 // can be, and shows where it's forced.
 fn choose_on_entering(section: Section, enter: Int, leaving: [Choice?]) -> Choice? {
+  claim is_best_on_entering(section, enter, leaving, result)
+
   (left, right) = reach(section, enter)
   var best: Choice? = none
   for leave in left..right + 1 {
+    invariant if best is some(known) {
+      left <= known.lane <= right
+        and needed(leaving, known.lane) is some(rest)
+        and known.changes == distance(enter, known.lane) + rest
+    }
+
+    invariant every seen in left..leave {
+      if needed(leaving, seen) is some(rest) { is_at_most(best, distance(enter, seen) + rest) }
+    }
+
     rest = leaving[leave] else continue
     moves = (enter - leave).abs()
     changes = moves + rest.changes
@@ -50,8 +106,18 @@ fn choose_on_entering(section: Section, enter: Int, leaving: [Choice?]) -> Choic
 }
 
 fn choose_on_leaving(joint: Joint, leave: Int, entering: [Choice?]) -> Choice? {
+  claim is_best_on_leaving(joint, leave, entering, result)
+
   var best: Choice? = none
-  for feed in joint.feeds {
+  for at, feed in joint.feeds {
+    invariant if best is some(known) {
+      is_fed(joint, leave, known.lane) and needed(entering, known.lane) == known.changes
+    }
+
+    invariant every seen in joint.feeds[..at] {
+      if seen.from == leave and needed(entering, seen.to) is some(rest) { is_at_most(best, rest) }
+    }
+
     if feed.from != leave { continue }
     rest = entering[feed.to] else continue
     if best is some(known) and (known.changes, known.lane) <= (rest.changes, feed.to) { continue }
@@ -62,16 +128,21 @@ fn choose_on_leaving(joint: Joint, leave: Int, entering: [Choice?]) -> Choice? {
 }
 
 fn choose_on_arriving(trip: Trip, leave: Int) -> Choice? {
+  claim is_best_on_arriving(trip, leave, result)
+
   if trip.end_lanes.has(leave) { Choice { lane: leave, changes: 0 } } else { none }
 }
 
 // Returns the choices in each section of the trip, from its first to its last.
 pub fn best_choices(road: Road, trip: Trip) -> List<Choices> {
   require trip.last < road.sections.size
+  claim is_solved(road, trip, result, 0)
 
   count = trip.last - trip.first + 1
   var all = List.filled(count, Choices { entering: [], leaving: [] })
   for step in reverse 0..count {
+    invariant is_solved(road, trip, all, step)
+
     at = trip.first + step
     section = road.sections[at]
     leaving = if at == trip.last {
@@ -92,8 +163,26 @@ pub fn best_choices(road: Road, trip: Trip) -> List<Choices> {
 }
 
 fn choose_start(trip: Trip, entering: [Choice?]) -> Choice? {
+  claim if result is some(start) {
+    trip.start_lanes.has(start.lane) and needed(entering, start.lane) == start.changes
+  }
+
+  claim every lane in trip.start_lanes {
+    if needed(entering, lane) is some(rest) { is_at_most(result, rest) }
+  }
+
   var best: Choice? = none
   for lane, choice in entering {
+    invariant if best is some(start) {
+      trip.start_lanes.has(start.lane) and needed(entering, start.lane) == start.changes
+    }
+
+    invariant every seen in 0..lane {
+      if trip.start_lanes.has(seen) and needed(entering, seen) is some(rest) {
+        is_at_most(best, rest)
+      }
+    }
+
     rest = choice else continue
     if not trip.start_lanes.has(lane) { continue }
     if best is some(known) and known.changes <= rest.changes { continue }
@@ -103,19 +192,66 @@ fn choose_start(trip: Trip, entering: [Choice?]) -> Choice? {
   best
 }
 
-// Returns a leg for each section of the trip, or none if there's no permitted way.
-pub fn best_way(road: Road, trip: Trip) -> List<Leg>? {
-  require trip.last < road.sections.size
+// Drives the trip from `start`, taking the best choice at every step.
+fn follow(road: Road, trip: Trip, all: [Choices], start: Choice) -> List<Leg> {
+  proved require is_solved(road, trip, all, 0)
+  proved require trip.start_lanes.has(start.lane)
+    and needed(all[0].entering, start.lane) == start.changes
+  claim is_permitted(road, trip, result) and total_changes(result) == start.changes
 
-  all = best_choices(road, trip)
-  start = try choose_start(trip, all[0].entering)
-  var legs = List<Leg>(), enter = start.lane
-  for choices in all {
-    across = choices.entering[enter] else panic("a chosen lane leads on")
-    onward = choices.leaving[across.lane] else panic("a chosen lane leads on")
-    legs.push(Leg { enter, leave: across.lane })
-    enter = onward.lane
+  var legs = List<Leg>(), next = start
+  for step, choices in all {
+    invariant legs.size == step and total_changes(legs) + next.changes == start.changes
+    invariant if step < all.size { needed(all[step].entering, next.lane) == next.changes }
+    invariant if step == 0 { next == start } else { legs[0].enter == start.lane }
+    invariant if 0 < step < all.size {
+      is_fed(road.joints[trip.first + step - 1], legs[step - 1].leave, next.lane)
+    }
+
+    invariant if step == all.size {
+      next.changes == 0 and trip.end_lanes.has(legs[step - 1].leave)
+    }
+
+    invariant every i in 0..step {
+      crosses_only_dashes(road.sections[trip.first + i], legs[i].enter, legs[i].leave)
+    }
+
+    invariant every i in 0..step - 1 {
+      is_fed(road.joints[trip.first + i], legs[i].leave, legs[i + 1].enter)
+    }
+
+    across = choices.entering[next.lane] else panic("a chosen lane leads on")
+    prove crosses_best(road.sections[trip.first + step], choices)
+    prove is_best_on_entering(road.sections[trip.first + step], next.lane, choices.leaving, across)
+    legs.push(Leg { enter: next.lane, leave: across.lane })
+    next = choices.leaving[across.lane] else panic("a chosen lane leads on")
+    prove if step + 1 < all.size {
+      is_best_on_leaving(road.joints[trip.first + step], across.lane, all[step + 1].entering, next)
+    } else {
+      is_best_on_arriving(trip, across.lane, next)
+    }
   }
 
   legs
+}
+
+// Returns a leg for each section of the trip, or none if there's no permitted way.
+pub fn best_way(road: Road, trip: Trip) -> List<Leg>? {
+  require trip.last < road.sections.size
+  claim if result is some(legs) { is_permitted(road, trip, legs) }
+  claim every other: List<Leg> {
+    if is_permitted(road, trip, other) {
+      result is some(legs) and total_changes(legs) <= total_changes(other)
+    }
+  }
+
+  all = best_choices(road, trip)
+  start = choose_start(trip, all[0].entering)
+  prove every other: List<Leg> {
+    if is_permitted(road, trip, other) { is_at_most(start, total_changes(other)) }
+  } by {
+    no_way_beats(road, trip, all, other, 0)
+  }
+
+  follow(road, trip, all, try start)
 }
