@@ -4,6 +4,7 @@ import io
 import system
 import ./plan
 import ./report
+import ./study { Study }
 
 // Shows which lanes of a highway really continue.
 data Options {
@@ -32,7 +33,7 @@ fn run(options: Options) {
     fail Failure.refused("line {mistake.line_number}: {mistake.message}")
   }
 
-  output = report.write(parsed)
+  output = report.write(Study(parsed))
   io.save_or_print(options.out?.path(), add => add(output)) catch e {
     fail Failure.write_failed("can't write the output: {e}")
   }

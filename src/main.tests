@@ -11,6 +11,8 @@ const small_plan = """
   feed a b
   exit right "Port" from c bridge
   section "Moor" 700m a || b
+  journey from start lane a to "Port"
+  journey from "Mill" to end
   """
 
 const crossed_plan = """
@@ -71,6 +73,6 @@ test "a damaged plan is handled or refused" (position: u16, new_byte: u8?) {
   if new_byte is some(byte) { input[index] = byte } else { input.truncate(index) }
   _ = tasks.isolated(limits: tasks.Limits { cpu: :total(1s), memory: 1 << 28 }, () => {
     parsed = plan.parse(input.utf8_lossy()) catch _ { return 0 }
-    report.write(parsed).size
+    report.write(Study(parsed)).size
   })
 }

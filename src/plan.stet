@@ -1,11 +1,12 @@
 // Reads a planner's description of a highway. README.md has the format.
 import ./joining { Listed }
+import ./journeys { Journey, Request }
 import ./road { Joint, Line, Metres, RampKind, Road, Section }
 import ./statement { Mistake, Statement }
 
-pub data Plan { title: Text?, road: Road }
+pub data Plan { title: Text?, road: Road, journeys: List<Journey> }
 
-type Keyword = title | section | feed | entrance | exit
+type Keyword = title | section | feed | entrance | exit | journey
 
 // What has been read so far. `listed` holds the connections since the latest section.
 type Draft {
@@ -13,6 +14,7 @@ type Draft {
   sections: List<Section> = [],
   joints: List<Joint> = [],
   listed: List<Listed> = [],
+  requests: List<Request> = [],
   ramp_names: Set<(RampKind, Text)> = Set(),
 }
 
@@ -35,7 +37,10 @@ pub fn parse(text: Str) -> Plan {
     fail Mistake { line_number: 1, message: "the plan has no sections" }
   }
 
-  Plan { title: draft.title, road: Road { sections: draft.sections, joints: draft.joints } }
+  road = Road { sections: draft.sections, joints: draft.joints }
+  if draft.requests.is_empty() { draft.requests = journeys.usual_requests(road) }
+  resolved = draft.requests.map(request => journeys.resolve(road, request))
+  Plan { title: draft.title, road, journeys: resolved }
 }
 
 fn Draft.add(edit self, edit statement: Statement) {
@@ -55,6 +60,7 @@ fn Draft.add(edit self, edit statement: Statement) {
     :feed => @listed.append(joining.read_feeds(edit statement))
     :entrance => @add_ramp(edit statement, :entrance)
     :exit => @add_ramp(edit statement, :exit)
+    :journey => @requests.push(journeys.read_request(edit statement))
   }
 
   statement.finish()

@@ -14,6 +14,8 @@ pub type Line = dashed | solid | divider
 pub data Section { name: Text, length: Metres, lanes: List<Text>, lines: List<Line> }
   where lanes.size == lines.size + 1
 
+pub fn Section.all_lanes(self) -> List<Int> { List.filled_by(@lanes.size, lane => lane) }
+
 // Leads from a place at the end of one section to a place at the start of the next. The places of a
 // section's lanes are their indexes. A ramp's lanes lie outside those, so they have negative places
 // on the left, and places beyond the last lane on the right.

@@ -70,5 +70,5 @@ test "the way that's found is the best of all the permitted ones" (
 // Picks at least one lane.
 fn lanes_in_mask(section: Section, mask: u8) -> List<Int> {
   bits = 1 + Int(mask) % ((1 << section.lanes.size) - 1)
-  List.filled_by(section.lanes.size, lane => lane).filter(lane => ((bits >> lane) & 1) == 1)
+  section.all_lanes().filter(lane => ((bits >> lane) & 1) == 1)
 }

@@ -84,6 +84,8 @@ pub fn Statement.keyword(edit self, keyword: Str) {
   if not @eat(keyword) { fail @expected("`{keyword}`") }
 }
 
+pub fn Statement.is_at_name(self) -> Bool { @tokens.get(@at) is some(:quoted(_)) }
+
 pub fn Statement.name(edit self) -> Text {
   some(:quoted(name)) = @tokens.get(@at) else fail @expected("a name in quotes")
   if unicode.trim(name).is_empty() { fail @mistake("a name can't be blank") }

@@ -1,0 +1,94 @@
+// Reads the journeys that a plan asks for, and finds their ends on the road.
+import ./joining
+import ./road { Ramp, RampKind, Road, Section }
+import ./routing { Trip }
+import ./statement { Mistake, Statement }
+
+// A journey without an entrance begins at the start of the highway, and one without an exit runs to
+// its end.
+pub data Journey { label: Text, trip: Trip, entrance: Ramp?, exit: Ramp? }
+
+// One end of a journey, as it's written.
+pub type Terminus = any_lane | lane(Text) | ramp(Text)
+
+pub data Request { line_number: Int, from: Terminus, to: Terminus }
+
+// A terminus that has been found on the road.
+data Found { label: Text, section: Size, lanes: List<Int>, ramp: Ramp? }
+
+// Reads `from start [lane LANE] to end [lane LANE]`, where a ramp's name can replace either part.
+pub fn read_request(edit statement: Statement) -> Request {
+  statement.keyword("from")
+  from = read_terminus(edit statement, "start")
+  statement.keyword("to")
+  Request { line_number: statement.line_number, from, to: read_terminus(edit statement, "end") }
+}
+
+fn read_terminus(edit statement: Statement, keyword: Str) -> Terminus {
+  if statement.is_at_name() { return :ramp(statement.name()) }
+  if not statement.eat(keyword) {
+    fail statement.expected("`{keyword}` or a ramp's name in quotes")
+  }
+
+  if statement.eat("lane") { :lane(statement.lane()) } else { :any_lane }
+}
+
+// The journeys of a plan that asks for none: to the end, from each lane and from each entrance.
+// They have no line of their own, and can't be refused.
+pub fn usual_requests(road: Road) -> List<Request> {
+  var starts = road.sections[0].lanes.map(lane => Terminus.lane(lane))
+  for joint in road.joints {
+    for ramp in joint.ramps {
+      if ramp.kind is :entrance { starts.push(:ramp(ramp.name)) }
+    }
+  }
+
+  starts.map(from => Request { line_number: 0, from, to: :any_lane })
+}
+
+pub fn resolve(road: Road, request: Request) -> Journey {
+  from = find(road, request.from, :entrance, request.line_number)
+  to = find(road, request.to, :exit, request.line_number)
+  if from.section > to.section {
+    fail Mistake {
+      line_number: request.line_number,
+      message: "exit \"{to.label}\" doesn't come after entrance \"{from.label}\"",
+    }
+  }
+
+  Journey {
+    label: "{from.label} → {to.label}",
+    trip: Trip {
+      first: from.section,
+      last: to.section,
+      start_lanes: from.lanes,
+      end_lanes: to.lanes,
+    },
+    entrance: from.ramp,
+    exit: to.ramp,
+  }
+}
+
+// Finds where a journey begins if `kind` is an entrance, and otherwise where it ends.
+fn find(road: Road, terminus: Terminus, kind: RampKind, line_number: Int) -> Found {
+  (label, section) = if kind is :entrance { ("Start", 0) } else { ("End", road.joints.size) }
+  match terminus {
+    :any_lane => Found { label, section, lanes: road.sections[section].all_lanes(), ramp: none }
+    :lane(name) => {
+      lane = joining.find_lane(road.sections[section], name, line_number)
+      Found { label: "{label}, lane {name}", section, lanes: [lane], ramp: none }
+    }
+    :ramp(name) => find_ramp(road, name, kind)
+      else fail Mistake { line_number, message: "there's no {kind} \"{name}\"" }
+  }
+}
+
+fn find_ramp(road: Road, name: Str, kind: RampKind) -> Found? {
+  for at, joint in road.joints {
+    ramp = joint.ramps.first_where(each => each.kind == kind and each.name == name) else continue
+    section = if kind is :entrance { at + 1 } else { at }
+    return Found { label: name, section, lanes: ramp.highway_lanes(), ramp }
+  }
+
+  none
+}
