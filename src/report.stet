@@ -1,13 +1,17 @@
 // Says in words what was found.
+import ./continuity { Prospect }
 import ./study { Route, Study }
 
 pub fn write(study: Study) -> Text {
   var out = ""
   if study.title is some(title) { out.add("{title}\n\n") }
 
-  out.add("Sections\n")
-  for section in study.road.sections {
-    out.add("  {section.name}, {section.length} m: {section.lanes.join(" ")}\n")
+  out.add("Lanes, from left to right\n")
+  for at, section in study.road.sections {
+    out.add("  {section.name}, {section.length} m\n")
+    for lane, name in section.lanes {
+      out.add("    {name}: {describe(study.prospects[at][lane])}\n")
+    }
   }
 
   out.add("\nJourneys\n")
@@ -17,6 +21,21 @@ pub fn write(study: Study) -> Text {
   }
 
   out
+}
+
+fn describe(prospect: Prospect) -> Text {
+  if prospect.is_through { return "through lane" }
+  fate = match prospect.fate {
+    :goes_on => ""
+    :exit_only => "exit only, "
+    :ends => "ends, "
+  }
+
+  match prospect.changes {
+    none => "{fate}no permitted way to the end"
+    some(0) => "continues to the end"
+    some(changes) => "{fate}{changes.with_noun("lane change", "lane changes")} to stay on"
+  }
 }
 
 fn changes_of(study: Study, route: Route) -> Text {

@@ -8,7 +8,7 @@ const sample = """
   section "Weir" 400m a | b : c
   feed a b
   exit right "Port" from c
-  section "Moor" 700m a || b
+  section "Moor" 700m a || b : x
   journey from start to end
   journey from start lane a to "Port"
   journey from "Mill" to end lane a
@@ -18,10 +18,18 @@ test "the whole report" {
   expect write(Study(plan.parse(sample))) == """
     A1
 
-    Sections
-      Quay, 900 m: a b
-      Weir, 400 m: a b c
-      Moor, 700 m: a b
+    Lanes, from left to right
+      Quay, 900 m
+        a: through lane
+        b: through lane
+      Weir, 400 m
+        a: through lane
+        b: through lane
+        c: exit only, 1 lane change to stay on
+      Moor, 700 m
+        a: through lane
+        b: through lane
+        x: continues to the end
 
     Journeys
       1. Start → End: no lane changes
