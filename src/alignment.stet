@@ -1,0 +1,69 @@
+// Chooses each section's sideways offset, so that through lanes run straight.
+//
+// Sideways distances are counted in rows, which are one lane wide, and grow to the right.
+import ./continuity { Prospect }
+import ./road { Connection, Road, Section }
+
+// Returns the row of a lane, or of a ramp's place, counting from the section's left lane.
+pub fn row(section: Section, place: Int) -> Int {
+  lines_to_the_left = section.lines[..place.clamp(0, section.lines.size)]
+  place + lines_to_the_left.count(line => line is :divider)
+}
+
+// Lanes and ramps keep their left-to-right order, and no two share a row.
+pub proof fn rows_keep_their_order(section: Section, left: Int, right: Int) {
+  require left < right
+  claim row(section, left) < row(section, right)
+
+  a = left.clamp(0, section.lines.size)
+  b = right.clamp(0, section.lines.size)
+  prove section.lines[..b] == section.lines[..a] + section.lines[a..b]
+}
+
+// A feed is straight if the next section's offset is greater by `shift`.
+pub data Wish { shift: Int, is_through: Bool }
+
+// Returns a wish for each feed of joint `at`.
+pub fn wishes(road: Road, prospects: [List<Prospect>], at: Int) -> List<Wish> {
+  road.joints[at].feeds.map(feed => Wish {
+    shift: row(road.sections[at], feed.from) - row(road.sections[at + 1], feed.to),
+    is_through: prospects[at][feed.from].is_through and prospects[at + 1][feed.to].is_through,
+  })
+}
+
+pub spec fn through_bends(all: [Wish], shift: Int) -> Int {
+  all.count(wish => wish.is_through and wish.shift != shift)
+}
+
+// Bends the fewest through lanes, and then the fewest lanes of any kind. A tie goes to the leftmost
+// feed.
+fn best_shift(feeds: [Connection], all: [Wish]) -> Int {
+  claim every other: Int { through_bends(all, result) <= through_bends(all, other) }
+
+  costs = List.filled_by(all.size, i => {
+    through = all.count(wish => wish.is_through and wish.shift != all[i].shift)
+    (through, all.count(wish => wish.shift != all[i].shift), feeds[i].from, feeds[i].to)
+  })
+
+  best = costs.find_min_by(cost => cost) else return 0  // With no feeds, any shift will do.
+  all[best].shift
+}
+
+// Returns the row of each section's left lane. One joint's shift doesn't affect another's bends, so
+// the best shift for each is also the best for the road.
+pub fn offsets(road: Road, prospects: [List<Prospect>]) -> List<Int> {
+  claim result.size == road.sections.size
+  claim every at in 0..road.joints.size {
+    every other: Int {
+      through_bends(wishes(road, prospects, at), result[at + 1] - result[at])
+        <= through_bends(wishes(road, prospects, at), other)
+    }
+  }
+
+  var chosen: List<Int> = [0]
+  for at, joint in road.joints {
+    chosen.push(chosen[at] + best_shift(joint.feeds, wishes(road, prospects, at)))
+  }
+
+  chosen
+}
