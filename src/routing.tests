@@ -25,26 +25,6 @@ test "following a fork isn't a lane change" {
   expect way_through(two_sections("a", "a a to a b", "a | b"), [0], [1]) == [(0, 0), (1, 1)]
 }
 
-// Lists every permitted way to finish the trip, for a driver who enters section `at` in `enter`.
-fn every_way(road: Road, trip: Trip, at: Int, enter: Int) -> List<List<Leg>> {
-  var ways = List<List<Leg>>()
-  section = road.sections[at]
-  for leave in 0..section.lanes.size {
-    if section.lines[min(enter, leave)..max(enter, leave)].any(line => line != :dashed) { continue }
-    leg: List<Leg> = [Leg { enter, leave }]
-    if at == trip.last {
-      if trip.end_lanes.has(leave) { ways.push(leg) }
-      continue
-    }
-
-    for feed in road.joints[at].feeds.filter(each => each.from == leave) {
-      for rest in every_way(road, trip, at + 1, feed.to) { ways.push(leg + rest) }
-    }
-  }
-
-  ways
-}
-
 fn lines_crossed(legs: [Leg]) -> Int {
   legs.sum(leg => max(leg.enter, leg.leave) - min(leg.enter, leg.leave))
 }
@@ -61,7 +41,7 @@ test "the way that's found is the best of all the permitted ones" (
   start_lanes = lanes_in_mask(road.sections[first], starts)
   trip = Trip { first, last, start_lanes, end_lanes: lanes_in_mask(road.sections[last], ends) }
 
-  ways = start_lanes.flat_map(lane => every_way(road, trip, first, lane))
+  ways = samples.every_way(road, trip)
   found = best_way(road, trip)
   expect found.map(legs => lines_crossed(legs)) == ways.map(legs => lines_crossed(legs)).min()
   if found is some(legs) { expect ways.has(legs) }

@@ -1,7 +1,8 @@
-// Builds small random plans for the tests of other modules.
+// Builds small random plans, and lists their ways, for the tests of other modules.
 import random
 import ./plan
 import ./road { Road }
+import ./routing { Leg, Trip }
 
 const markings: List<Text> = [":", ":", ":", ":", "|", "||"]
 
@@ -48,4 +49,29 @@ fn connection_line(edit rng: random.Rng, name: Str, before: Int, after: Int) -> 
 
 fn ramp_lanes(edit rng: random.Rng, lanes: Int) -> Text {
   if rng.below(4) == 0 { "{rng.below(lanes)} {rng.below(lanes)}" } else { "{rng.below(lanes)}" }
+}
+
+// The plain model of routing: it lists every permitted way to make a trip.
+pub fn every_way(road: Road, trip: Trip) -> List<List<Leg>> {
+  trip.start_lanes.flat_map(lane => ways_onward(road, trip, trip.first, lane))
+}
+
+// Lists every permitted way to finish the trip, for a driver who enters section `at` in `enter`.
+fn ways_onward(road: Road, trip: Trip, at: Int, enter: Int) -> List<List<Leg>> {
+  var ways = List<List<Leg>>()
+  section = road.sections[at]
+  for leave in 0..section.lanes.size {
+    if section.lines[min(enter, leave)..max(enter, leave)].any(line => line != :dashed) { continue }
+    leg: List<Leg> = [Leg { enter, leave }]
+    if at == trip.last {
+      if trip.end_lanes.has(leave) { ways.push(leg) }
+      continue
+    }
+
+    for feed in road.joints[at].feeds.filter(each => each.from == leave) {
+      for rest in ways_onward(road, trip, at + 1, feed.to) { ways.push(leg + rest) }
+    }
+  }
+
+  ways
 }
