@@ -4,15 +4,19 @@ import io
 import system
 import ./plan
 import ./report
+import ./road { Metres }
 import ./study { Study }
 
 // Shows which lanes of a highway really continue.
 data Options {
   file: cli.FileOrDash,  // the plan, or - for standard input
   out: cli.FileOrDash?,  // save to this file, and print nothing
+  short: Metres = 600,   // highlight weaves up to this many metres long
 }
 
-Options is cli.Cli { file as "PLAN", out as "-o --out FILE" }
+Options is cli.Cli {
+  file as "PLAN", out as "-o --out FILE", short as "--short METRES"
+}
 
 type Failure = refused(Text) | cannot_start(Text) | write_failed(Text)
 
@@ -33,7 +37,7 @@ fn run(options: Options) {
     fail Failure.refused("line {mistake.line_number}: {mistake.message}")
   }
 
-  output = report.write(Study(parsed))
+  output = report.write(Study(parsed, options.short))
   io.save_or_print(options.out?.path(), add => add(output)) catch e {
     fail Failure.write_failed("can't write the output: {e}")
   }

@@ -41,6 +41,14 @@ test "a plan comes from a file or standard input, and the output is printed or s
   })
 }
 
+test "--short sets the longest weave that counts" with scenarios {
+  with_tool(() => {
+    expect run_command("small").stdout.contains("400 m weave")
+    expect not run_command("small --short 399").stdout.contains("400 m weave")
+    expect run_command("small --short 0").exit_code == 2
+  })
+}
+
 test "a refused plan leaves the output alone" with scenarios {
   with_tool(() => {
     write_file("out", "earlier")
@@ -73,6 +81,6 @@ test "a damaged plan is handled or refused" (position: u16, new_byte: u8?) {
   if new_byte is some(byte) { input[index] = byte } else { input.truncate(index) }
   _ = tasks.isolated(limits: tasks.Limits { cpu: :total(1s), memory: 1 << 28 }, () => {
     parsed = plan.parse(input.utf8_lossy()) catch _ { return 0 }
-    report.write(Study(parsed)).size
+    report.write(Study(parsed, 600)).size
   })
 }

@@ -15,7 +15,7 @@ const sample = """
   """
 
 test "the whole report" {
-  expect write(Study(plan.parse(sample))) == """
+  expect write(Study(plan.parse(sample), 600)) == """
     A1
 
     Lanes, from left to right
@@ -37,6 +37,9 @@ test "the whole report" {
            a to b in Quay
            b to c in Weir
       3. Mill → End, lane a: no permitted way
+
+    Weaves of 600 m or less
+      Mill → Port: 400 m weave
 
     """
 }

@@ -2,18 +2,36 @@
 import ./continuity { Prospect }
 import ./journeys { Journey }
 import ./plan { Plan }
-import ./road { Road }
+import ./road { Metres, Road }
 import ./routing { Leg }
+import ./weaving { Weave }
 
-pub data Study { title: Text?, road: Road, prospects: List<List<Prospect>>, routes: List<Route> }
+pub data Study {
+  title: Text?,
+  road: Road,
+  prospects: List<List<Prospect>>,
+  routes: List<Route>,
+  short: Metres,
+  weaves: List<Weave>,
+}
 
 // `legs` is none if the journey has no permitted way.
 pub data Route { journey: Journey, legs: List<Leg>? }
 
-pub fn Study.new(plan: Plan) -> Study {
-  routes =
-    plan.journeys.map(journey => Route { journey, legs: routing.best_way(plan.road, journey.trip) })
-  Study { title: plan.title, road: plan.road, prospects: continuity.survey(plan.road), routes }
+// `short` is the greatest length of a weave that counts as short.
+pub fn Study.new(plan: Plan, short: Metres) -> Study {
+  road = plan.road
+  Study {
+    title: plan.title,
+    road,
+    prospects: continuity.survey(road),
+    routes: plan.journeys.map(journey => Route {
+      journey,
+      legs: routing.best_way(road, journey.trip),
+    }),
+    short,
+    weaves: weaving.find_weaves(road, short),
+  }
 }
 
 pub fn Route.summary(self) -> Text {

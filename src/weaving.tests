@@ -94,7 +94,7 @@ fn plain_weaves(road: Road, longest: Int) -> List<(Text, Text, Int)> {
   expected
 }
 
-// Few random roads have a weave, so each run tries a batch of them.
+// Many random roads have no weave, so each run tries a batch of them.
 test "the weaves are those where every pair of permitted ways meets" (seed: u64) {
   for extra in 0..u64(20) {
     road = samples.random_road(seed +% extra)
