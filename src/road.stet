@@ -74,6 +74,10 @@ pub fn Joint.new(feeds: [Connection], ramps: [Ramp]) -> Joint {
   Joint { feeds, ramps }
 }
 
+pub fn Joint.connections(self) -> List<Connection> {
+  @feeds + @ramps.flat_map(ramp => ramp.connections)
+}
+
 // `joints[i]` leads from section i to section i + 1.
 pub data Road { sections: List<Section>, joints: List<Joint> }
   where sections.size == joints.size + 1,

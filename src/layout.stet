@@ -1,0 +1,146 @@
+// Places sections and lanes on the page, in pixels.
+//
+// Traffic runs from left to right, so the driver's left is at the top.
+import unicode
+import ./alignment
+import ./continuity { Prospect }
+import ./road { RampKind, Road, Side }
+import ./study { Study }
+
+pub const margin = 32
+pub const lane_width = 44
+pub const tail_length = 60  // How far a ramp runs beside the highway.
+pub const name_size = 13
+pub const lane_label_size = 10
+const headings_height = 132
+
+pub data Span { left: Int, right: Int }
+
+pub fn Span.middle(self) -> Int { (@left + @right) / 2 }
+
+pub type Layout {
+  road: read Road,
+  offsets: List<Int>,
+  top_row: Int,
+  pub readonly sections: List<Span>,
+  pub readonly bottom: Int,
+}
+
+pub fn Layout.new(study: Study) -> Layout {
+  road = study.road
+  offsets = alignment.offsets(road, study.prospects)
+  rows = rows_in_use(road, offsets)
+  top_row = rows.min() else panic("a road has a lane")
+  bottom_row = rows.max() else panic("a road has a lane")
+
+  var sections = List<Span>(), left = margin
+  for at in 0..road.sections.size {
+    right = left + section_width(study, at)
+    sections.push(Span { left, right })
+    if at < road.joints.size { left = right + joint_width(road, offsets, at) }
+  }
+
+  bottom = headings_height + (bottom_row - top_row + 1) * lane_width
+  Layout { road, offsets, top_row, sections, bottom }
+}
+
+// Returns the middle of a lane, or of a ramp's place, beside section `at`.
+pub fn Layout.y(self, at: Int, place: Int) -> Int {
+  headings_height + (row_of(@road, @offsets, at, place) - @top_row) * lane_width + lane_width / 2
+}
+
+pub fn Layout.joint(self, at: Int) -> Span {
+  Span { left: @sections[at].right, right: @sections[at + 1].left }
+}
+
+// Returns where a ramp of joint `at` runs beside the highway.
+pub fn Layout.tail(self, at: Int, kind: RampKind) -> Span {
+  joint = @joint(at)
+  match kind {
+    :entrance => Span { left: joint.left - tail_length, right: joint.left }
+    :exit => Span { left: joint.right, right: joint.right + tail_length }
+  }
+}
+
+// The viewer chooses the font, so this is a generous guess.
+pub fn text_width(text: Str, size: Int) -> Int {
+  (unicode.display_width(text) * size * 2).ceil_div(3)
+}
+
+pub fn sign_width(name: Str) -> Int { text_width(name, name_size) + 16 }
+
+pub fn lane_label(name: Str, prospect: Prospect) -> Text {
+  var label: Text = name
+  if prospect.fate is :exit_only { label.add(" · exit only") }
+  if prospect.fate is :ends { label.add(" · ends") }
+  match prospect.changes {
+    none => "{label} · no way on"
+    some(0) => label
+    some(changes) => "{label} · +{changes}"
+  }
+}
+
+fn row_of(road: Road, offsets: [Int], at: Int, place: Int) -> Int {
+  offsets[at] + alignment.row(road.sections[at], place)
+}
+
+fn rows_in_use(road: Road, offsets: [Int]) -> List<Int> {
+  var rows = List<Int>()
+  for at, section in road.sections {
+    rows.extend([row_of(road, offsets, at, 0), row_of(road, offsets, at, section.lines.size)])
+  }
+
+  for at, joint in road.joints {
+    for each in joint.connections() {
+      rows.extend([row_of(road, offsets, at, each.from), row_of(road, offsets, at + 1, each.to)])
+    }
+  }
+
+  rows
+}
+
+// A joint is wider where a connection has far to go sideways, so that no curve is steep.
+fn joint_width(road: Road, offsets: [Int], at: Int) -> Int {
+  var most = 2
+  for each in road.joints[at].connections() {
+    most = max(
+      most,
+      (row_of(road, offsets, at, each.from) - row_of(road, offsets, at + 1, each.to)).abs(),
+    )
+  }
+
+  lane_width * (most + 1)
+}
+
+// Grows with the square root of the length, so that short and long sections can share a page, and
+// then leaves room for all that's written in the section or beside it.
+fn section_width(study: Study, at: Int) -> Int {
+  section = study.road.sections[at]
+  var width = max(70 + 5 * Int(section.length).isqrt(), text_width(section.name, name_size))
+  for lane, name in section.lanes {
+    width =
+      max(width, text_width(lane_label(name, study.prospects[at][lane]), lane_label_size) + 16)
+  }
+
+  for side in Side.all {
+    width = max(
+      width,
+      ramp_room(study.road, at - 1, :exit, side) + ramp_room(study.road, at, :entrance, side),
+    )
+  }
+
+  width
+}
+
+// Returns the room that the tails and signs of some ramps of joint `at` take along the highway.
+fn ramp_room(road: Road, at: Int, kind: RampKind, side: Side) -> Int {
+  joint = road.joints.get(at) else return 0
+  var room = 0
+  for ramp in joint.ramps {
+    if ramp.kind == kind and ramp.side == side {
+      room = max(room, tail_length + sign_width(ramp.name) + 20)
+    }
+  }
+
+  room
+}
