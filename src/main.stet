@@ -2,15 +2,17 @@
 import cli
 import io
 import system
+import ./picture
 import ./plan
 import ./report
 import ./road { Metres }
 import ./study { Study }
 
-// Shows which lanes of a highway really continue.
+// Draws a highway lane by lane as SVG, and shows which lanes really continue.
 data Options {
   file: cli.FileOrDash,  // the plan, or - for standard input
   out: cli.FileOrDash?,  // save to this file, and print nothing
+  report: Bool,          // write the findings as text, in place of the picture
   short: Metres = 600,   // highlight weaves up to this many metres long
 }
 
@@ -37,7 +39,8 @@ fn run(options: Options) {
     fail Failure.refused("line {mistake.line_number}: {mistake.message}")
   }
 
-  output = report.write(Study(parsed, options.short))
+  found = Study(parsed, options.short)
+  output = if options.report { report.write(found) } else { picture.draw(found) }
   io.save_or_print(options.out?.path(), add => add(output)) catch e {
     fail Failure.write_failed("can't write the output: {e}")
   }

@@ -34,7 +34,7 @@ test "a plan comes from a file or standard input, and the output is printed or s
     with scenarios {
   with_tool(() => {
     printed = run_command("small")
-    expect printed.exit_code == 0 and printed.stdout.contains("Weir")
+    expect printed.exit_code == 0 and printed.stdout.starts_with("<svg ")
     expect run_command("-", input: small_plan) == printed
     expect run_command("small -o out") == CommandResult {}
     expect read_file("out") == printed.stdout
@@ -43,8 +43,8 @@ test "a plan comes from a file or standard input, and the output is printed or s
 
 test "--short sets the longest weave that counts" with scenarios {
   with_tool(() => {
-    expect run_command("small").stdout.contains("400 m weave")
-    expect not run_command("small --short 399").stdout.contains("400 m weave")
+    expect run_command("small --report").stdout.contains("400 m weave")
+    expect not run_command("small --report --short 399").stdout.contains("400 m weave")
     expect run_command("small --short 0").exit_code == 2
   })
 }
@@ -81,6 +81,7 @@ test "a damaged plan is handled or refused" (position: u16, new_byte: u8?) {
   if new_byte is some(byte) { input[index] = byte } else { input.truncate(index) }
   _ = tasks.isolated(limits: tasks.Limits { cpu: :total(1s), memory: 1 << 28 }, () => {
     parsed = plan.parse(input.utf8_lossy()) catch _ { return 0 }
-    report.write(Study(parsed, 600)).size
+    found = Study(parsed, 600)
+    report.write(found).size + picture.draw(found).size
   })
 }

@@ -1,0 +1,131 @@
+// Draws a study as an SVG picture.
+import markup
+import ./layout { Layout, margin }
+import ./pavement { Curve, Pavement, Strip }
+import ./road { Level, Ramp }
+import ./study { Study }
+
+const style: Html = embed "style.html"
+
+const note =
+  "Traffic runs from left to right, with the driver's left at the top. Lengths are not to scale."
+
+pub fn draw(study: Study) -> Text {
+  page = Layout(study)
+  paving = pavement.pave(study, page)
+  title = study.title else "Lane continuity"
+
+  var parts = columns(study, page)
+  for level in levels(paving) { parts.push(layer(paving, level)) }
+  parts.append(lane_labels(study, page))
+  parts.append(signs(study, page))
+
+  road_end = page.sections[study.road.joints.size].right
+  width =
+    max(road_end, margin + max(layout.text_width(title, 24), layout.text_width(note, 12))) + margin
+  height = page.bottom + 2 * margin
+  svg: Html = """
+    <svg xmlns="http://www.w3.org/2000/svg" width="{width}" height="{height}" viewBox="0 0 {width} {height}">
+    <title>{title}</title>
+    {style}<rect class="paper" width="{width}" height="{height}"/>
+    <text class="title" x="{margin}" y="42">{title}</text>
+    <text class="note" x="{margin}" y="62">{note}</text>
+    {parts}</svg>
+
+    """
+  svg.xml()
+}
+
+// Each section has a shaded column, with its name and length at the top.
+fn columns(study: Study, page: Layout) -> List<Html> {
+  var parts = List<Html>()
+  for at, section in study.road.sections {
+    span = page.sections[at]
+    parts.push("""
+      <rect class="column" x="{span.left}" y="78" width="{span.right - span.left}" height="{page.bottom + 20 - 78}"/>
+      <text class="heading middle" x="{span.middle()}" y="97">{section.name}</text>
+      <text class="note middle" x="{span.middle()}" y="113">{Int(section.length).with_commas()} m</text>
+
+      """)
+  }
+
+  parts
+}
+
+fn levels(paving: Pavement) -> List<Level> {
+  Set.of(paving.strips.map(strip => strip.level)).keys().sorted()
+}
+
+// Every strip's edges are drawn first. The surfaces then cover those that lie within the pavement,
+// which leaves one outline around it, with a gore wherever lanes part.
+fn layer(paving: Pavement, level: Level) -> Html {
+  strips =
+    paving.strips.filter(strip => strip.level == level).sorted_by(strip => Int(strip.surface))
+  edges = path(strips.flat_map(strip => [strip.top, strip.bottom]))
+  var parts = List<Html>()
+  for border in if level == 0 { ["shoulder", "edge"] } else { ["shadow", "parapet"] } {
+    parts.push("<path class='{border}' d='{edges}'/>\n")
+  }
+
+  for strip in strips {
+    parts.push("<path class='{strip.surface.name}' d='{outline(strip)}'/>\n")
+  }
+
+  for marking in paving.markings.filter(each => each.level == level) {
+    class = if marking.is_solid { "solid" } else { "dashed" }
+    parts.push("<path class='{class}' d='{path([marking.curve])}'/>\n")
+  }
+
+  "<g class='level'>\n{parts}</g>\n"
+}
+
+fn path(curves: [Curve]) -> Text {
+  curves.map(curve => "M {curve.span.left} {curve.start_y} {forward(curve)}").join(" ")
+}
+
+fn forward(curve: Curve) -> Text {
+  middle = curve.span.middle()
+  "C {middle} {curve.start_y} {middle} {curve.end_y} {curve.span.right} {curve.end_y}"
+}
+
+fn outline(strip: Strip) -> Text {
+  Curve { span, start_y, end_y } = strip.bottom
+  backward = "C {span.middle()} {end_y} {span.middle()} {start_y} {span.left} {start_y}"
+  "{path([strip.top])} V {end_y} {backward} Z"
+}
+
+fn lane_labels(study: Study, page: Layout) -> List<Html> {
+  var parts = List<Html>()
+  for at, section in study.road.sections {
+    for lane, name in section.lanes {
+      label = layout.lane_label(name, study.prospects[at][lane])
+      y = page.y(at, lane) - layout.lane_width / 2 + 12
+      parts.push("<text class='lane' x='{page.sections[at].left + 6}' y='{y}'>{label}</text>\n")
+    }
+  }
+
+  parts
+}
+
+fn signs(study: Study, page: Layout) -> List<Html> {
+  var parts = List<Html>()
+  for at, joint in study.road.joints {
+    for ramp in joint.ramps { parts.push(sign(page, at, ramp)) }
+  }
+
+  parts
+}
+
+// A ramp's name stands at its far end.
+fn sign(page: Layout, at: Int, ramp: Ramp) -> Html {
+  y = ramp.connections.sum(each => pavement.tail(page, at, ramp, each).start_y)
+    / ramp.connections.size
+  tail = page.tail(at, ramp.kind)
+  width = layout.sign_width(ramp.name)
+  left = if ramp.kind is :exit { tail.right + 8 } else { tail.left - 8 - width }
+  """
+    <g class="{ramp.kind.name}"><rect x="{left}" y="{y - 12}" width="{width}" height="24" rx="5"/>
+    <text class="middle" x="{left + width / 2}" y="{y + 5}">{ramp.name}</text></g>
+
+    """
+}

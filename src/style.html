@@ -1,0 +1,28 @@
+<style>
+  text { font-family: Helvetica, Arial, sans-serif; font-size: 13px; fill: #23272e }
+  path { fill: none; stroke-linejoin: round }
+  .paper { fill: #f7f5ef }
+  .column { fill: #eeebe1 }
+  .title { font-size: 24px; font-weight: bold }
+  .note { font-size: 12px; fill: #6a6f77 }
+  .heading { font-weight: bold }
+  .middle { text-anchor: middle }
+
+  .shoulder { stroke: #30353d; stroke-width: 11 }
+  .shadow { stroke: #000; stroke-opacity: 0.25; stroke-width: 22 }
+  .parapet { stroke: #b9b2a0; stroke-width: 12 }
+  .edge { stroke: #fff; stroke-width: 4 }
+  .dashed { stroke: #fff; stroke-width: 1.5; stroke-dasharray: 10 12 }
+  .solid { stroke: #fff; stroke-width: 4 }
+
+  .continuing { fill: #30353d; stroke: #30353d }
+  .one_change { fill: #66563a; stroke: #66563a }
+  .several_changes { fill: #8a5a2b; stroke: #8a5a2b }
+  .stranded { fill: #7d2a35; stroke: #7d2a35 }
+  .ramp { fill: #565e6a; stroke: #565e6a }
+  .lane { font-size: 10px; fill: #ece9e0 }
+
+  .exit rect { fill: #17683f }
+  .exit text { fill: #fff }
+  .entrance rect { fill: #fff; stroke: #565e6a }
+</style>
