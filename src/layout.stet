@@ -9,6 +9,7 @@ import ./study { Study }
 
 pub const margin = 32
 pub const lane_width = 44
+pub const half_lane = lane_width / 2
 pub const tail_length = 60  // How far a ramp runs beside the highway.
 pub const name_size = 13
 pub const lane_label_size = 10
@@ -46,7 +47,7 @@ pub fn Layout.new(study: Study) -> Layout {
 
 // Returns the middle of a lane, or of a ramp's place, beside section `at`.
 pub fn Layout.y(self, at: Int, place: Int) -> Int {
-  headings_height + (row_of(@road, @offsets, at, place) - @top_row) * lane_width + lane_width / 2
+  headings_height + (row_of(@road, @offsets, at, place) - @top_row) * lane_width + half_lane
 }
 
 pub fn Layout.joint(self, at: Int) -> Span {

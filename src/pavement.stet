@@ -1,8 +1,9 @@
 // Turns a road into strips of pavement and the lines that are painted between them.
 import ./continuity { Prospect }
-import ./layout { Layout, Span }
+import ./layout { Layout, Span, half_lane }
 import ./road { Connection, Joint, Level, Line, Ramp, Road, Section }
 import ./study { Study }
+import ./tapers
 
 // An S-curve that's level at both ends. All the curves of a joint have the same span, so two of
 // them cross only if they swap order.
@@ -20,8 +21,6 @@ pub type Surface = ramp | stranded | several_changes | one_change | continuing
 pub data Strip { top: Curve, bottom: Curve, surface: Surface, level: Level }
 pub data Marking { curve: Curve, is_solid: Bool, level: Level }
 pub data Pavement { strips: List<Strip> = [], markings: List<Marking> = [] }
-
-const half_lane = layout.lane_width / 2
 
 pub fn pave(study: Study, page: Layout) -> Pavement {
   var pavement = Pavement {}
@@ -45,6 +44,7 @@ pub fn pave(study: Study, page: Layout) -> Pavement {
       )
     }
 
+    pavement.add_tapers(study, page, at)
     pavement.mark_joint(study.road, page, at)
   }
 
@@ -101,6 +101,29 @@ fn Pavement.add_ramp(edit self, page: Layout, at: Int, ramp: Ramp) {
     if index + 1 < ramp.connections.size {
       @add_marking(tail(page, at, ramp, connection), false, 0)
     }
+  }
+}
+
+fn Pavement.add_tapers(edit self, study: Study, page: Layout, at: Int) {
+  span = page.joint(at)
+  for taper in tapers.closing(study.road, page, at) {
+    y = page.y(at, taper.lane)
+    @strips.push(Strip {
+      top: Curve { span, start_y: y - half_lane, end_y: taper.tip_y },
+      bottom: Curve { span, start_y: y + half_lane, end_y: taper.tip_y },
+      surface: surface_of(study.prospects[at][taper.lane]),
+      level: 0,
+    })
+  }
+
+  for taper in tapers.opening(study.road, page, at) {
+    y = page.y(at + 1, taper.lane)
+    @strips.push(Strip {
+      top: Curve { span, start_y: taper.tip_y, end_y: y - half_lane },
+      bottom: Curve { span, start_y: taper.tip_y, end_y: y + half_lane },
+      surface: surface_of(study.prospects[at + 1][taper.lane]),
+      level: 0,
+    })
   }
 }
 

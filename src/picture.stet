@@ -99,7 +99,7 @@ fn lane_labels(study: Study, page: Layout) -> List<Html> {
   for at, section in study.road.sections {
     for lane, name in section.lanes {
       label = layout.lane_label(name, study.prospects[at][lane])
-      y = page.y(at, lane) - layout.lane_width / 2 + 12
+      y = page.y(at, lane) - layout.half_lane + 12
       parts.push("<text class='lane' x='{page.sections[at].left + 6}' y='{y}'>{label}</text>\n")
     }
   }

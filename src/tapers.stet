@@ -1,0 +1,51 @@
+// Finds the tapers of lanes that open or close without a connection.
+import ./layout { Layout, half_lane }
+import ./road { Road, Section }
+
+// A wedge of pavement in a joint. It's a lane wide where it meets `lane`, and comes to a point at
+// the joint's other end.
+pub data Taper { lane: Int, tip_y: Int }
+
+// A connection, seen from one of its two sections.
+data Link { near: Int, far_y: Int, is_on_ground: Bool }
+
+// Returns a taper for each lane of section `at` that feeds nothing.
+pub fn closing(road: Road, page: Layout, at: Int) -> List<Taper> {
+  links = road.joints[at].connections().map(each => {
+    Link { near: each.from, far_y: page.y(at + 1, each.to), is_on_ground: each.level == 0 }
+  })
+
+  tapers(road, page, at, links)
+}
+
+// Returns a taper for each lane of section `at + 1` that nothing feeds.
+pub fn opening(road: Road, page: Layout, at: Int) -> List<Taper> {
+  links = road.joints[at].connections().map(each => {
+    Link { near: each.to, far_y: page.y(at, each.from), is_on_ground: each.level == 0 }
+  })
+
+  tapers(road, page, at + 1, links)
+}
+
+fn tapers(road: Road, page: Layout, at: Int, links: [Link]) -> List<Taper> {
+  section = road.sections[at]
+  loose = section.all_lanes().filter(lane => not links.any(link => link.near == lane))
+  loose.map(lane => Taper { lane, tip_y: tip(section, lane, links) else page.y(at, lane) })
+}
+
+// A taper leans on the nearest lane that goes on beside it, and ends on that lane's near edge. It
+// returns none for a lane with no such neighbour, which narrows to its own middle.
+fn tip(section: Section, lane: Int, links: [Link]) -> Int? {
+  neighbours = links.filter(link => link.is_on_ground and share_pavement(section, lane, link.near))
+
+  // Where a neighbour forks, the nearer branch counts.
+  nearest = try neighbours.min_by(
+    link => ((link.near - lane).abs(), link.near, link.far_y * (link.near - lane))
+  )
+  nearest.far_y + (lane - nearest.near).sign() * half_lane
+}
+
+fn share_pavement(section: Section, lane: Int, place: Int) -> Bool {
+  0 <= place < section.lanes.size
+    and not section.lines[min(lane, place)..max(lane, place)].has(:divider)
+}
