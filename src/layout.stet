@@ -5,12 +5,15 @@ import unicode
 import ./alignment
 import ./continuity { Prospect }
 import ./road { RampKind, Road, Side }
+import ./routing { Leg }
 import ./study { Study }
+import ./tracks { Track }
 
 pub const margin = 32
-pub const lane_width = 44
+pub const lane_width = 48
 pub const half_lane = lane_width / 2
-pub const tail_length = 60  // How far a ramp runs beside the highway.
+pub const change_length = 56
+pub const badge_spacing = 20
 pub const name_size = 13
 pub const lane_label_size = 10
 const headings_height = 132
@@ -23,6 +26,9 @@ pub type Layout {
   road: read Road,
   offsets: List<Int>,
   top_row: Int,
+  tail_length: Int,  // How far a ramp runs beside the highway.
+  track_count: Int,
+  pub readonly tracks: List<Track>,
   pub readonly sections: List<Span>,
   pub readonly bottom: Int,
 }
@@ -34,15 +40,21 @@ pub fn Layout.new(study: Study) -> Layout {
   top_row = rows.min() else panic("a road has a lane")
   bottom_row = rows.max() else panic("a road has a lane")
 
-  var sections = List<Span>(), left = margin
+  // The numbers of journeys line up on the entrances, and before the first section.
+  assigned = tracks.assign(study.routes)
+  queue_length = badge_spacing * (assigned.map(track => track.queue + 1).max() else 0)
+  tail_length = max(60, queue_length + 8)
+
+  var sections = List<Span>(), left = margin + queue_length
   for at in 0..road.sections.size {
-    right = left + section_width(study, at)
+    right = left + section_width(study, assigned, tail_length, at)
     sections.push(Span { left, right })
     if at < road.joints.size { left = right + joint_width(road, offsets, at) }
   }
 
   bottom = headings_height + (bottom_row - top_row + 1) * lane_width
-  Layout { road, offsets, top_row, sections, bottom }
+  track_count = assigned.map(track => track.index + 1).max() else 0
+  Layout { road, offsets, top_row, tail_length, track_count, tracks: assigned, sections, bottom }
 }
 
 // Returns the middle of a lane, or of a ramp's place, beside section `at`.
@@ -58,9 +70,25 @@ pub fn Layout.joint(self, at: Int) -> Span {
 pub fn Layout.tail(self, at: Int, kind: RampKind) -> Span {
   joint = @joint(at)
   match kind {
-    :entrance => Span { left: joint.left - tail_length, right: joint.left }
-    :exit => Span { left: joint.right, right: joint.right + tail_length }
+    :entrance => Span { left: joint.left - @tail_length, right: joint.left }
+    :exit => Span { left: joint.right, right: joint.right + @tail_length }
   }
+}
+
+// Returns how far below the middle of its lanes a route is drawn. However many tracks there are,
+// they stay inside the lane and clear of its label.
+pub fn Layout.track_offset(self, route: Int) -> Int {
+  gaps = @track_count - 1
+  if gaps == 0 { return 3 }
+  spread = min(6 * gaps, 24)
+  3 - spread / 2 + spread * @tracks[route].index / gaps
+}
+
+// Returns how far before the end of its section a leg starts to change lanes. Journeys that run
+// side by side change at different points.
+pub fn change_room(leg: Leg, track: Track) -> Int {
+  if leg.changes() == 0 { return 0 }
+  leg.changes() * change_length + (track.index % 6) * badge_spacing + 8
 }
 
 // The viewer chooses the font, so this is a generous guess.
@@ -115,18 +143,28 @@ fn joint_width(road: Road, offsets: [Int], at: Int) -> Int {
 
 // Grows with the square root of the length, so that short and long sections can share a page, and
 // then leaves room for all that's written in the section or beside it.
-fn section_width(study: Study, at: Int) -> Int {
+fn section_width(study: Study, assigned: [Track], tail_length: Int, at: Int) -> Int {
   section = study.road.sections[at]
   var width = max(70 + 5 * Int(section.length).isqrt(), text_width(section.name, name_size))
+  var for_changes = 0
+  for index, route in study.routes {
+    if route.legs is some(legs) and legs.get(at - route.journey.trip.first) is some(leg) {
+      for_changes = max(for_changes, change_room(leg, assigned[index]))
+    }
+  }
+
   for lane, name in section.lanes {
-    width =
-      max(width, text_width(lane_label(name, study.prospects[at][lane]), lane_label_size) + 16)
+    width = max(
+      width,
+      text_width(lane_label(name, study.prospects[at][lane]), lane_label_size) + 16 + for_changes,
+    )
   }
 
   for side in Side.all {
     width = max(
       width,
-      ramp_room(study.road, at - 1, :exit, side) + ramp_room(study.road, at, :entrance, side),
+      ramp_room(study.road, at - 1, :exit, side, tail_length)
+        + ramp_room(study.road, at, :entrance, side, tail_length),
     )
   }
 
@@ -134,7 +172,7 @@ fn section_width(study: Study, at: Int) -> Int {
 }
 
 // Returns the room that the tails and signs of some ramps of joint `at` take along the highway.
-fn ramp_room(road: Road, at: Int, kind: RampKind, side: Side) -> Int {
+fn ramp_room(road: Road, at: Int, kind: RampKind, side: Side, tail_length: Int) -> Int {
   joint = road.joints.get(at) else return 0
   var room = 0
   for ramp in joint.ramps {

@@ -11,7 +11,7 @@ pub data Curve { span: Span, start_y: Int, end_y: Int }
 
 pub fn Curve.straight(span: Span, y: Int) -> Curve { Curve { span, start_y: y, end_y: y } }
 
-fn Curve.moved(self, by_y: Int) -> Curve {
+pub fn Curve.moved(self, by_y: Int) -> Curve {
   Curve { span: @span, start_y: @start_y + by_y, end_y: @end_y + by_y }
 }
 

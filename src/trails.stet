@@ -1,0 +1,106 @@
+// Turns a journey into the curves that show it on the page.
+import ./layout { Layout, Span, badge_spacing, change_length }
+import ./pavement { Curve }
+import ./road { Connection, Level, Ramp, Road }
+import ./routing { Leg }
+import ./study { Study }
+
+pub data Piece { curve: Curve, level: Level = 0 }
+pub data Point { x: Int, y: Int }
+
+// Each piece begins where the one before it ends. `changes` has the middle of each lane change.
+pub data Trail { number: Int, pieces: List<Piece> = [], changes: List<Point> = [] }
+
+pub fn Trail.start(self) -> Point {
+  Point { x: @pieces[0].curve.span.left, y: @pieces[0].curve.start_y }
+}
+
+pub fn Trail.end(self) -> Point {
+  last = @pieces[@pieces.size - 1].curve
+  Point { x: last.span.right, y: last.end_y }
+}
+
+// Returns the trail of the study's route `index`, or none if it has no permitted way.
+pub fn trace_route(study: Study, page: Layout, index: Int) -> Trail? {
+  legs = try study.routes[index].legs
+  journey = study.routes[index].journey
+  var trail = Trail { number: index + 1 }
+  trail.add_approach(page, index, journey.trip.first, journey.entrance, legs[0].enter)
+
+  for step, leg in legs {
+    at = journey.trip.first + step
+    trail.add_leg(page, index, at, leg)
+    if legs.get(step + 1) is some(next) {
+      feed = study.road.joints[at].feeds.first_where(
+        each => each.from == leg.leave and each.to == next.enter
+      ) else panic("a way follows the feeds")
+      trail.add_connection(page, at, feed)
+    }
+  }
+
+  if journey.exit is some(exit) {
+    trail.add_exit(page, journey.trip.last, exit, legs[legs.size - 1].leave)
+  }
+
+  // So far the trail has followed the middle of each lane.
+  offset = page.track_offset(index)
+  for edit piece in trail.pieces { piece.curve = piece.curve.moved(offset) }
+  for edit change in trail.changes { change.y += offset }
+  trail
+}
+
+// Leads from the journey's number to `lane` of section `at`.
+fn Trail.add_approach(edit self, page: Layout, index: Int, at: Int, entrance: Ramp?, lane: Int) {
+  queue = page.tracks[index].queue * badge_spacing + badge_spacing / 2
+  ramp = entrance else {
+    left = page.sections[at].left
+    @add_straight(left - queue - 2, left, page.y(at, lane))
+    return
+  }
+
+  connection =
+    ramp.connections.first_where(each => each.to == lane) else panic("a way starts on its ramp")
+  tail = page.tail(at - 1, :entrance)
+  @add_straight(tail.left + queue + 2, tail.right, page.y(at - 1, connection.from))
+  @add_connection(page, at - 1, connection)
+}
+
+fn Trail.add_exit(edit self, page: Layout, at: Int, exit: Ramp, lane: Int) {
+  connection =
+    exit.connections.first_where(each => each.from == lane) else panic("a way ends on its ramp")
+  tail = page.tail(at, :exit)
+  @add_connection(page, at, connection)
+  @add_straight(tail.left, tail.right - 12, page.y(at + 1, connection.to))
+}
+
+// Lane changes are drawn one at a time, near the section's end.
+fn Trail.add_leg(edit self, page: Layout, index: Int, at: Int, leg: Leg) {
+  span = page.sections[at]
+  var x = span.right - layout.change_room(leg, page.tracks[index]), lane = leg.enter
+  @add_straight(span.left, x, page.y(at, lane))
+  while lane != leg.leave {
+    next = lane + (leg.leave - lane).sign()
+    curve = Curve {
+      span: Span { left: x, right: x + change_length },
+      start_y: page.y(at, lane),
+      end_y: page.y(at, next),
+    }
+
+    @pieces.push(Piece { curve })
+    @changes.push(Point { x: curve.span.middle(), y: (curve.start_y + curve.end_y) / 2 })
+    x += change_length
+    lane = next
+  }
+
+  @add_straight(x, span.right, page.y(at, lane))
+}
+
+fn Trail.add_connection(edit self, page: Layout, at: Int, connection: Connection) {
+  @pieces.push(Piece { curve: pavement.connecting(page, at, connection), level: connection.level })
+}
+
+fn Trail.add_straight(edit self, left: Int, right: Int, y: Int) {
+  if left != right {
+    @pieces.push(Piece { curve: Curve.straight(Span { left, right }, y) })
+  }
+}
