@@ -1,9 +1,12 @@
 // Draws a study as an SVG picture.
+part overlays
+
 import markup
 import ./layout { Layout, margin }
 import ./pavement { Curve, Pavement, Strip }
 import ./road { Level, Ramp }
 import ./study { Study }
+import ./trails { Point, Trail }
 
 const style: Html = embed "style.html"
 
@@ -13,12 +16,19 @@ const note =
 pub fn draw(study: Study) -> Text {
   page = Layout(study)
   paving = pavement.pave(study, page)
+  routes = List.filled_by(study.routes.size, index => trails.trace_route(study, page, index))
+  traced = routes.filter_map(trail => trail)
   title = study.title else "Lane continuity"
 
   var parts = columns(study, page)
-  for level in levels(paving) { parts.push(layer(paving, level)) }
+  for level in levels(paving) {
+    parts.push(layer(paving, level))
+    parts.append(trail_lines(traced, level))
+  }
+
   parts.append(lane_labels(study, page))
   parts.append(signs(study, page))
+  parts.append(trail_marks(traced))
 
   road_end = page.sections[study.road.joints.size].right
   width =

@@ -25,3 +25,14 @@ test "a bridge is drawn over the ground, with parapets" {
   expect ground.count("class='continuing'") == 5 and not ground.contains("parapet")
   expect bridge.count("class='continuing'") == 1 and bridge.contains("parapet")
 }
+
+test "each journey that has a way is drawn, with a diamond for each lane change" {
+  svg = drawn("""
+    section "A" 100m a : b : c | d
+    journey from start lane a to end lane c
+    journey from start lane a to end lane d
+    journey from start to end
+    """)
+  expect svg.count("class='journey'") == 2
+  expect svg.count("class='mark change'") == 2
+}

@@ -22,6 +22,10 @@
   .ramp { fill: #565e6a; stroke: #565e6a }
   .lane { font-size: 10px; fill: #ece9e0 }
 
+  .journey { stroke-width: 3; stroke-linecap: round }
+  .mark { stroke: #23272e; stroke-width: 1.2 }
+  .number { font-size: 11px; font-weight: bold }
+
   .exit rect { fill: #17683f }
   .exit text { fill: #fff }
   .entrance rect { fill: #fff; stroke: #565e6a }
