@@ -48,3 +48,53 @@ fn badge(at: Point, number: Int) -> Html {
 
     """
 }
+
+const bracket_height = 30
+
+// A weave's bracket under the road. Brackets that would overlap go in different rows.
+data Bracket { span: Span, label: Text, row: Size }
+
+// A label is centred under its bracket, unless it's too long, and then it runs on to the right.
+fn Bracket.label_span(self) -> Span {
+  width = layout.text_width(@label, 12)
+  left = max(@span.left, @span.middle() - width / 2)
+  Span { left, right: left + width }
+}
+
+fn Bracket.right(self) -> Int { max(@span.right, @label_span().right) }
+
+fn weave_brackets(study: Study, page: Layout) -> List<Bracket> {
+  var brackets = List<Bracket>(), row_ends = List<Int>()
+  for weave in study.weaves {
+    span = Span { left: page.sections[weave.first].left, right: page.sections[weave.last].right }
+    row = row_ends.find_where(end => end + 12 < span.left) else row_ends.size
+    bracket = Bracket { span, label: weave.summary(), row }
+    row_ends.grow_to(row + 1, 0)
+    row_ends[row] = bracket.right()
+    brackets.push(bracket)
+  }
+
+  brackets
+}
+
+// Returns where the rows of brackets end.
+fn below_brackets(page: Layout, brackets: [Bracket]) -> Int {
+  columns_bottom(page) + bracket_height * (brackets.map(bracket => bracket.row + 1).max() else 0)
+}
+
+// These go behind the road.
+fn weave_highlights(page: Layout, brackets: [Bracket]) -> List<Html> {
+  var parts = List<Html>()
+  for bracket in brackets {
+    Span { left, right } = bracket.span
+    y = columns_bottom(page) + bracket.row * bracket_height
+    parts.push("""
+      <rect class="weave" x="{left}" y="{columns_top}" width="{right - left}" height="{columns_bottom(page) - columns_top}"/>
+      <path class="bracket" d="M {left} {y} v 8 H {right} v -8"/>
+      <text class="warning middle" x="{bracket.label_span().middle()}" y="{y + 23}">{bracket.label}</text>
+
+      """)
+  }
+
+  parts
+}

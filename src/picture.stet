@@ -2,13 +2,15 @@
 part overlays
 
 import markup
-import ./layout { Layout, margin }
+import ./layout { Layout, Span, margin }
 import ./pavement { Curve, Pavement, Strip }
 import ./road { Level, Ramp }
 import ./study { Study }
 import ./trails { Point, Trail }
 
 const style: Html = embed "style.html"
+
+const columns_top = 78
 
 const note =
   "Traffic runs from left to right, with the driver's left at the top. Lengths are not to scale."
@@ -20,7 +22,11 @@ pub fn draw(study: Study) -> Text {
   traced = routes.filter_map(trail => trail)
   title = study.title else "Lane continuity"
 
-  var parts = columns(study, page)
+  brackets = weave_brackets(study, page)
+
+  var parts = columns(page)
+  parts.append(weave_highlights(page, brackets))
+  parts.append(headings(study, page))
   for level in levels(paving) {
     parts.push(layer(paving, level))
     parts.append(trail_lines(traced, level))
@@ -30,10 +36,11 @@ pub fn draw(study: Study) -> Text {
   parts.append(signs(study, page))
   parts.append(trail_marks(traced))
 
-  road_end = page.sections[study.road.joints.size].right
-  width =
-    max(road_end, margin + max(layout.text_width(title, 24), layout.text_width(note, 12))) + margin
-  height = page.bottom + 2 * margin
+  var right = page.sections[study.road.joints.size].right
+  right = max(right, margin + max(layout.text_width(title, 24), layout.text_width(note, 12)))
+  for bracket in brackets { right = max(right, bracket.right()) }
+  width = right + margin
+  height = below_brackets(page, brackets) + margin
   svg: Html = """
     <svg xmlns="http://www.w3.org/2000/svg" width="{width}" height="{height}" viewBox="0 0 {width} {height}">
     <title>{title}</title>
@@ -46,15 +53,28 @@ pub fn draw(study: Study) -> Text {
   svg.xml()
 }
 
-// Each section has a shaded column, with its name and length at the top.
-fn columns(study: Study, page: Layout) -> List<Html> {
+fn columns_bottom(page: Layout) -> Int { page.bottom + 20 }
+
+// Each section has a shaded column.
+fn columns(page: Layout) -> List<Html> {
+  height = columns_bottom(page) - columns_top
+  var parts = List<Html>()
+  for span in page.sections {
+    parts.push(
+      "<rect class='column' x='{span.left}' y='{columns_top}' width='{span.right - span.left}' height='{height}'/>\n"
+    )
+  }
+
+  parts
+}
+
+fn headings(study: Study, page: Layout) -> List<Html> {
   var parts = List<Html>()
   for at, section in study.road.sections {
-    span = page.sections[at]
+    x = page.sections[at].middle()
     parts.push("""
-      <rect class="column" x="{span.left}" y="78" width="{span.right - span.left}" height="{page.bottom + 20 - 78}"/>
-      <text class="heading middle" x="{span.middle()}" y="97">{section.name}</text>
-      <text class="note middle" x="{span.middle()}" y="113">{Int(section.length).with_commas()} m</text>
+      <text class="heading middle" x="{x}" y="{columns_top + 19}">{section.name}</text>
+      <text class="note middle" x="{x}" y="{columns_top + 35}">{Int(section.length).with_commas()} m</text>
 
       """)
   }

@@ -36,3 +36,31 @@ test "each journey that has a way is drawn, with a diamond for each lane change"
   expect svg.count("class='journey'") == 2
   expect svg.count("class='mark change'") == 2
 }
+
+test "each weave is highlighted, and brackets that overlap get rows of their own" {
+  study = Study(
+    plan.parse("""
+      section "A" 900m a : b
+      feed a b
+      entrance right "In" to b
+      section "B" 200m a : b
+      feed a b
+      exit right "P" from b
+      section "C" 200m a : b
+      feed a b
+      exit right "Q" from b
+      section "D" 900m a : b
+      """),
+    600,
+  )
+  page = Layout(study)
+  expect weave_brackets(study, page) == [
+    Bracket { span: page.sections[1], label: "In → P: 200 m weave", row: 0 },
+    Bracket {
+      span: Span { left: page.sections[1].left, right: page.sections[2].right },
+      label: "In → Q: 400 m weave",
+      row: 1,
+    },
+  ]
+  expect draw(study).count(`<rect class="weave"`) == 2
+}

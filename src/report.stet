@@ -22,9 +22,7 @@ pub fn write(study: Study) -> Text {
 
   out.add("\nWeaves of {study.short} m or less\n")
   if study.weaves.is_empty() { out.add("  none\n") }
-  for weave in study.weaves {
-    out.add("  {weave.entrance.name} → {weave.exit.name}: {weave.length} m {weave.kind()}\n")
-  }
+  for weave in study.weaves { out.add("  {weave.summary()}\n") }
 
   out
 }

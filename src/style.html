@@ -26,6 +26,10 @@
   .mark { stroke: #23272e; stroke-width: 1.2 }
   .number { font-size: 11px; font-weight: bold }
 
+  .weave { fill: #e5343f; fill-opacity: 0.2 }
+  .bracket { stroke: #b81f2a; stroke-width: 2 }
+  .warning { font-size: 12px; font-weight: bold; fill: #b81f2a }
+
   .exit rect { fill: #17683f }
   .exit text { fill: #fff }
   .entrance rect { fill: #fff; stroke: #565e6a }

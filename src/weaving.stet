@@ -14,6 +14,8 @@ pub fn Weave.kind(self) -> Str {
   if @entrance.side == @exit.side { "weave" } else { "two-sided weave" }
 }
 
+pub fn Weave.summary(self) -> Text { "{@entrance.name} → {@exit.name}: {@length} m {@kind()}" }
+
 // Where the two drivers can be in one section. A driver can use any lane of a group of lanes with
 // only dashed lines between them, so a group stands for its lanes.
 type Drivers {
