@@ -1,5 +1,5 @@
 // Draws a study as an SVG picture.
-part overlays
+part legend, overlays
 
 import markup
 import ./layout { Layout, Span, margin }
@@ -36,11 +36,14 @@ pub fn draw(study: Study) -> Text {
   parts.append(signs(study, page))
   parts.append(trail_marks(traced))
 
-  var right = page.sections[study.road.joints.size].right
+  key = legend(study, below_brackets(page, brackets) + margin)
+  parts.append(key.parts)
+
+  var right = max(key.right, page.sections[study.road.joints.size].right)
   right = max(right, margin + max(layout.text_width(title, 24), layout.text_width(note, 12)))
   for bracket in brackets { right = max(right, bracket.right()) }
   width = right + margin
-  height = below_brackets(page, brackets) + margin
+  height = key.bottom + margin
   svg: Html = """
     <svg xmlns="http://www.w3.org/2000/svg" width="{width}" height="{height}" viewBox="0 0 {width} {height}">
     <title>{title}</title>

@@ -23,7 +23,7 @@ test "a bridge is drawn over the ground, with parapets" {
     """)
   [_, ground, bridge] = svg.split_text("<g class='level'>").list() else panic("expected two levels")
   expect ground.count("class='continuing'") == 5 and not ground.contains("parapet")
-  expect bridge.count("class='continuing'") == 1 and bridge.contains("parapet")
+  expect bridge.count("<path class='continuing'") == 1 and bridge.contains("parapet")
 }
 
 test "each journey that has a way is drawn, with a diamond for each lane change" {
@@ -34,7 +34,7 @@ test "each journey that has a way is drawn, with a diamond for each lane change"
     journey from start to end
     """)
   expect svg.count("class='journey'") == 2
-  expect svg.count("class='mark change'") == 2
+  expect svg.count("class='mark change'") == 2 + 1  // The key has one too.
 }
 
 test "each weave is highlighted, and brackets that overlap get rows of their own" {
@@ -63,4 +63,14 @@ test "each weave is highlighted, and brackets that overlap get rows of their own
     },
   ]
   expect draw(study).count(`<rect class="weave"`) == 2
+}
+
+test "the legend lists every journey, even an impossible one" {
+  svg = drawn("""
+    section "A" 100m a : b | c
+    journey from start lane a to end lane b
+    journey from start lane a to end lane c
+    """)
+  expect svg.contains("Start, lane a → End, lane b: <tspan class='heading'>1 lane change<")
+  expect svg.contains("Start, lane a → End, lane c: <tspan class='warning'>no permitted way<")
 }
