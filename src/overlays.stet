@@ -54,23 +54,24 @@ const bracket_height = 30
 // A weave's bracket under the road. Brackets that would overlap go in different rows.
 data Bracket { span: Span, label: Text, row: Size }
 
-// A label is centred under its bracket, unless it's too long, and then it runs on to the right.
+// A label is centred under its bracket, unless that would take it off the page.
 fn Bracket.label_span(self) -> Span {
   width = layout.text_width(@label, 12)
-  left = max(@span.left, @span.middle() - width / 2)
+  left = max(margin, @span.middle() - width / 2)
   Span { left, right: left + width }
 }
 
+fn Bracket.left(self) -> Int { min(@span.left, @label_span().left) }
 fn Bracket.right(self) -> Int { max(@span.right, @label_span().right) }
 
 fn weave_brackets(study: Study, page: Layout) -> List<Bracket> {
   var brackets = List<Bracket>(), row_ends = List<Int>()
   for weave in study.weaves {
     span = Span { left: page.sections[weave.first].left, right: page.sections[weave.last].right }
-    row = row_ends.find_where(end => end + 12 < span.left) else row_ends.size
-    bracket = Bracket { span, label: weave.summary(), row }
-    row_ends.grow_to(row + 1, 0)
-    row_ends[row] = bracket.right()
+    var bracket = Bracket { span, label: weave.summary(), row: 0 }
+    bracket.row = row_ends.find_where(end => end + 12 < bracket.left()) else row_ends.size
+    row_ends.grow_to(bracket.row + 1, 0)
+    row_ends[bracket.row] = bracket.right()
     brackets.push(bracket)
   }
 

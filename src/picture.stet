@@ -12,6 +12,8 @@ const style: Html = embed "style.html"
 
 const columns_top = 78
 
+const dash_period = 22  // A dash and a gap, as in style.html.
+
 const note =
   "Traffic runs from left to right, with the driver's left at the top. Lengths are not to scale."
 
@@ -96,17 +98,23 @@ fn layer(paving: Pavement, level: Level) -> Html {
     paving.strips.filter(strip => strip.level == level).sorted_by(strip => Int(strip.surface))
   edges = path(strips.flat_map(strip => [strip.top, strip.bottom]))
   var parts = List<Html>()
-  for border in if level == 0 { ["shoulder", "edge"] } else { ["shadow", "parapet"] } {
-    parts.push("<path class='{border}' d='{edges}'/>\n")
+  borders: List<Text> = if level == 0 {
+    ["shoulder", "edge"]
+  } else {
+    ["shadow", "parapet", "edge"]
   }
 
+  for border in borders { parts.push("<path class='{border}' d='{edges}'/>\n") }
   for strip in strips {
     parts.push("<path class='{strip.surface.name}' d='{outline(strip)}'/>\n")
   }
 
   for marking in paving.markings.filter(each => each.level == level) {
     class = if marking.is_solid { "solid" } else { "dashed" }
-    parts.push("<path class='{class}' d='{path([marking.curve])}'/>\n")
+
+    // This fits a whole number of dashes to the line, so that they stay even from one to the next.
+    length = (marking.curve.span.right - marking.curve.span.left).round_up(dash_period)
+    parts.push("<path class='{class}' pathLength='{length}' d='{path([marking.curve])}'/>\n")
   }
 
   "<g class='level'>\n{parts}</g>\n"

@@ -9,10 +9,10 @@
   .middle { text-anchor: middle }
 
   .shoulder { stroke: #30353d; stroke-width: 11 }
-  .shadow { stroke: #000; stroke-opacity: 0.25; stroke-width: 22 }
-  .parapet { stroke: #b9b2a0; stroke-width: 12 }
+  .shadow { stroke: #000; stroke-opacity: 0.18; stroke-width: 19 }
+  .parapet { stroke: #9c937c; stroke-width: 11 }
   .edge { stroke: #fff; stroke-width: 4 }
-  .dashed { stroke: #fff; stroke-width: 1.5; stroke-dasharray: 10 12 }
+  .dashed { stroke: #fff; stroke-width: 1.5; stroke-dasharray: 10 12; stroke-dashoffset: 16 }
   .solid { stroke: #fff; stroke-width: 4 }
 
   .continuing { fill: #30353d; stroke: #30353d }
