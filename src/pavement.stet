@@ -105,8 +105,8 @@ fn Pavement.add_ramp(edit self, page: Layout, at: Int, ramp: Ramp) {
 }
 
 fn Pavement.add_tapers(edit self, study: Study, page: Layout, at: Int) {
-  span = page.joint(at)
   for taper in tapers.closing(study.road, page, at) {
+    span = taper.span
     y = page.y(at, taper.lane)
     @strips.push(Strip {
       top: Curve { span, start_y: y - half_lane, end_y: taper.tip_y },
@@ -117,6 +117,7 @@ fn Pavement.add_tapers(edit self, study: Study, page: Layout, at: Int) {
   }
 
   for taper in tapers.opening(study.road, page, at) {
+    span = taper.span
     y = page.y(at + 1, taper.lane)
     @strips.push(Strip {
       top: Curve { span, start_y: taper.tip_y, end_y: y - half_lane },

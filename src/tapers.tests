@@ -25,3 +25,18 @@ test tips {
   "a || b", "feed a", "a"                         => ([(1, 4)], [])
   "a : b", "feed a\nexit right \"X\" from b", "a" => ([], [])
 }
+
+test "a lane that ends on its own stops short of an entrance that passes in front of it" {
+  study = Study(
+    plan.parse("""
+      section "A" 1m a || b
+      feed a
+      entrance right "In" to a
+      section "B" 1m a
+      """),
+    600,
+  )
+  page = Layout(study)
+  left = page.joint(0).left
+  expect closing(study.road, page, 0).map(taper => taper.span) == [Span { left, right: left + 36 }]
+}
