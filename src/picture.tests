@@ -1,4 +1,5 @@
 import ./plan
+import ./samples
 
 fn drawn(text: Str) -> Text { draw(Study(plan.parse(text), 600)) }
 
@@ -73,4 +74,9 @@ test "the legend lists every journey, even an impossible one" {
     """)
   expect svg.contains("Start, lane a → End, lane b: <tspan class='heading'>1 lane change<")
   expect svg.contains("Start, lane a → End, lane c: <tspan class='warning'>no permitted way<")
+}
+
+test "any road can be drawn, with a label for each lane" (seed: u64) {
+  lanes = samples.random_road(seed).sections.sum(section => section.lanes.size)
+  expect drawn(samples.random_plan(seed)).count("<text class='lane'") == lanes
 }

@@ -43,3 +43,28 @@ test "the whole report" {
 
     """
 }
+
+const ring_road: Str = embed "../examples/ring-road.plan"
+const cloverleaf: Str = embed "../examples/cloverleaf.plan"
+
+fn findings(text: Str) -> List<Text> {
+  study = Study(plan.parse(text), 600)
+  study.routes.map(route => route.summary()) + study.weaves.map(weave => weave.summary())
+}
+
+test "the examples" {
+  expect findings(ring_road) == [
+    "no lane changes",
+    "2 lane changes",
+    "2 lane changes",
+    "3 lane changes",
+    "1 lane change",
+    "Mill Road → Airport: 420 m weave",
+  ]
+  expect findings(cloverleaf) == [
+    "no lane changes",
+    "no lane changes",
+    "2 lane changes",
+    "Southbound loop → Northbound loop: 180 m weave",
+  ]
+}
