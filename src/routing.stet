@@ -13,7 +13,11 @@ pub data Trip { first: Size, last: Size, start_lanes: List<Int>, end_lanes: List
 // The lanes in which a driver enters and leaves one section.
 pub data Leg { enter: Int, leave: Int }
 
-pub fn Leg.changes(self) -> Int { (@enter - @leave).abs() }
+pub fn Leg.changes(self) -> Int {
+  claim result == distance(@enter, @leave)
+
+  (@enter - @leave).abs()
+}
 
 // The best lane to head for next, and how many lane changes the rest of the trip then takes.
 pub data Choice { lane: Int, changes: Int }
