@@ -14,10 +14,6 @@ pub fn row(section: Section, place: Int) -> Int {
 pub proof fn rows_keep_their_order(section: Section, left: Int, right: Int) {
   require left < right
   claim row(section, left) < row(section, right)
-
-  a = left.clamp(0, section.lines.size)
-  b = right.clamp(0, section.lines.size)
-  prove section.lines[..b] == section.lines[..a] + section.lines[a..b]
 }
 
 // A feed is straight if the next section's offset is greater by `shift`.

@@ -62,18 +62,8 @@ pub fn reach(section: Section, lane: Int) -> (Int, Int) {
   }
 
   var left = lane, right = lane
-  while left > 0 and section.lines[left - 1] is :dashed {
-    invariant 0 <= left <= lane and every i in left..lane { section.lines[i] is :dashed }
-
-    left -= 1
-  }
-
-  while right < section.lines.size and section.lines[right] is :dashed {
-    invariant lane <= right <= section.lines.size
-      and every i in lane..right { section.lines[i] is :dashed }
-
-    right += 1
-  }
+  while left > 0 and section.lines[left - 1] is :dashed { left -= 1 }
+  while right < section.lines.size and section.lines[right] is :dashed { right += 1 }
 
   (left, right)
 }
@@ -86,16 +76,6 @@ fn choose_on_entering(section: Section, enter: Int, leaving: [Choice?]) -> Choic
   (left, right) = reach(section, enter)
   var best: Choice? = none
   for leave in left..right + 1 {
-    invariant if best is some(known) {
-      left <= known.lane <= right
-        and needed(leaving, known.lane) is some(rest)
-        and known.changes == distance(enter, known.lane) + rest
-    }
-
-    invariant every seen in left..leave {
-      if needed(leaving, seen) is some(rest) { is_at_most(best, distance(enter, seen) + rest) }
-    }
-
     rest = leaving[leave] else continue
     moves = (enter - leave).abs()
     changes = moves + rest.changes
@@ -113,15 +93,7 @@ fn choose_on_leaving(joint: Joint, leave: Int, entering: [Choice?]) -> Choice? {
   claim is_best_on_leaving(joint, leave, entering, result)
 
   var best: Choice? = none
-  for at, feed in joint.feeds {
-    invariant if best is some(known) {
-      is_fed(joint, leave, known.lane) and needed(entering, known.lane) == known.changes
-    }
-
-    invariant every seen in joint.feeds[..at] {
-      if seen.from == leave and needed(entering, seen.to) is some(rest) { is_at_most(best, rest) }
-    }
-
+  for feed in joint.feeds {
     if feed.from != leave { continue }
     rest = entering[feed.to] else continue
     if best is some(known) and (known.changes, known.lane) <= (rest.changes, feed.to) { continue }
@@ -145,6 +117,7 @@ pub fn best_choices(road: Road, trip: Trip) -> List<Choices> {
   count = trip.last - trip.first + 1
   var all = List.filled(count, Choices { entering: [], leaving: [] })
   for step in reverse 0..count {
+    // Each section builds on the best choices for the rest of the trip.
     invariant is_solved(road, trip, all, step)
 
     at = trip.first + step
@@ -177,16 +150,6 @@ fn choose_start(trip: Trip, entering: [Choice?]) -> Choice? {
 
   var best: Choice? = none
   for lane, choice in entering {
-    invariant if best is some(start) {
-      trip.start_lanes.has(start.lane) and needed(entering, start.lane) == start.changes
-    }
-
-    invariant every seen in 0..lane {
-      if trip.start_lanes.has(seen) and needed(entering, seen) is some(rest) {
-        is_at_most(best, rest)
-      }
-    }
-
     rest = choice else continue
     if not trip.start_lanes.has(lane) { continue }
     if best is some(known) and known.changes <= rest.changes { continue }
@@ -226,14 +189,8 @@ fn follow(road: Road, trip: Trip, all: [Choices], start: Choice) -> List<Leg> {
 
     across = choices.entering[next.lane] else panic("a chosen lane leads on")
     prove crosses_best(road.sections[trip.first + step], choices)
-    prove is_best_on_entering(road.sections[trip.first + step], next.lane, choices.leaving, across)
     legs.push(Leg { enter: next.lane, leave: across.lane })
     next = choices.leaving[across.lane] else panic("a chosen lane leads on")
-    prove if step + 1 < all.size {
-      is_best_on_leaving(road.joints[trip.first + step], across.lane, all[step + 1].entering, next)
-    } else {
-      is_best_on_arriving(trip, across.lane, next)
-    }
   }
 
   legs

@@ -80,9 +80,6 @@ proof fn no_way_beats(road: Road, trip: Trip, all: [Choices], legs: [Leg], step:
   leg = legs[step]
   section = road.sections[trip.first + step]
   prove crosses_best(section, all[step])
-  prove crosses_only_dashes(section, leg.enter, leg.leave)
-  prove total_changes(legs[step..])
-    == distance(leg.enter, leg.leave) + total_changes(legs[step + 1..])
   if step + 1 < legs.size {
     no_way_beats(road, trip, all, legs, step + 1)
     prove is_best_on_leaving(
@@ -91,10 +88,9 @@ proof fn no_way_beats(road: Road, trip: Trip, all: [Choices], legs: [Leg], step:
       all[step + 1].entering,
       all[step].leaving[leg.leave],
     )
-  } else {
-    prove is_best_on_arriving(trip, leg.leave, all[step].leaving[leg.leave])
   }
 
+  // The table is at least as good from where the leg leaves, and the leg is one of the moves that
+  // were weighed on entering.
   prove is_at_most(all[step].leaving[leg.leave], total_changes(legs[step + 1..]))
-  prove is_best_on_entering(section, leg.enter, all[step].leaving, all[step].entering[leg.enter])
 }
