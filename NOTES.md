@@ -12,3 +12,20 @@
 4. No permitted way has fewer lane changes than the journey that's shown, and a journey is only called impossible if there's no permitted way.
 5. No other sideways offsets would put fewer bends in the through lanes.
 6. Every short stretch where entering and exiting traffic must cross is highlighted, and no other is.
+
+## Other rules
+- Following a feed is never a lane change, even at a fork or a merge. Lanes are only changed within a section.
+- A through lane is one that a driver can use from the first section to the last with no lane change.
+- Of equally good ways, a journey starts in the leftmost lane, and puts each change off until the last section that allows it.
+- A journey with no permitted way is a finding and not a mistake. It's listed but not drawn, and the exit code is 0.
+- If two offsets bend as many through lanes, the one that bends fewer lanes of any kind wins, and then the one that keeps the leftmost feed straight.
+- An entrance and an exit on the same side, between the same two sections, usually cross, and then one needs a bridge.
+- Two bridges on the same level can't cross each other.
+- A weave can span several sections, and its length is their sum. There's none if solid lines make one of the two crossing movements impossible, or if a bridge lets them stay apart.
+- Every section after the first needs a feed, and no connection can come before the first section or after the last.
+- A connection can't be listed twice. Names are unique among a section's lanes, among the entrances and among the exits, and no lane is called `to` or `bridge`.
+- A length is a whole number of metres up to a billion, and a bridge's level is at most 255.
+- A name can't be blank, or hold a double quote or a control character.
+- The line between two lanes that run side by side from one section to the next is drawn solid if it's solid in either.
+- A section's width grows with the square root of its length, and with what has to be written in it.
+- The output never replaces the plan, and a refused plan leaves an earlier output alone.
