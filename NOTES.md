@@ -16,7 +16,7 @@
 ## Other rules
 - Following a feed is never a lane change, even at a fork or a merge. Lanes are only changed within a section.
 - A through lane is one that a driver can use from the first section to the last with no lane change.
-- Of equally good ways, a journey starts in the leftmost lane, and puts each change off until the last section that allows it.
+- Of equally good ways, a journey starts in the leftmost lane, takes the left branch of a fork, and changes as few lanes in each section as it can, so a change shows in the last section that allows it.
 - A journey with no permitted way is a finding and not a mistake. It's listed but not drawn, and the exit code is 0.
 - If two offsets bend as many through lanes, the one that bends fewer lanes of any kind wins, and then the one that keeps the leftmost feed straight.
 - An entrance and an exit on the same side, between the same two sections, usually cross, and then one needs a bridge.
