@@ -1,4 +1,6 @@
 import ./road { Connection }
+import ./samples
+import ./sketches { Sketch }
 
 // Parses two sections of lanes a and b, with these lines between them, starting at line 2.
 fn joined_by(lines: Str) -> Joint {
@@ -98,4 +100,49 @@ test "mistakes in sections, and in the plan as a whole" {
   length = each("0m", "5", "1.5m", "1000000001m", "99999999999999999999m")
   expect plan_refusal("section \"A\" {length} a")
     == "1: expected a length from 1m to 1000000000m, but found {length}"
+}
+
+table written(line: Line) -> Str {
+  :dashed  => ":"
+  :solid   => "|"
+  :divider => "||"
+}
+
+// Numbers the places that are in use on one side of a joint, from left to right.
+fn in_order(section: Section, places: [Int]) -> List<Int> {
+  Set.of(section.all_lanes() + places).keys().sorted()
+}
+
+fn expect_joint(sketch: Sketch, road: Road, at: Int) {
+  joint = road.joints[at]
+  feeds = sketch.links(at, :feed).flat_map(link => link.wires())
+  expect joint.feeds.map(each => {
+    (road.sections[at].lanes[each.from], road.sections[at + 1].lanes[each.to], Int(each.level))
+  }) == feeds.map(wire => (wire.from, wire.to, wire.level))
+
+  starts = in_order(road.sections[at], joint.connections().map(each => each.from))
+  ends = in_order(road.sections[at + 1], joint.connections().map(each => each.to))
+  ramps = sketch.joints[at].filter(link => link.kind is not :feed)
+  expect joint.ramps.map(ramp => "{ramp.kind} {ramp.side} {ramp.name}")
+    == ramps.map(ramp => "{ramp.kind} {ramp.side} {ramp.name}")
+  for index, ramp in joint.ramps {
+    expect ramp.connections.map(
+      each => (starts.find(each.from), ends.find(each.to), Int(each.level))
+    )
+      == ramps[index].wires().map(wire => {
+        (sketch.leading_in(at).find(wire.from), sketch.leading_out(at).find(wire.to), wire.level)
+      })
+  }
+}
+
+test "a valid plan is accepted, with every lane and ramp where it was written" (seed: u64) {
+  for extra in 0..u64(10) {
+    sketch = samples.random_sketch(seed +% extra)
+    road = parse(sketch.text()).road
+    expect road.sections.map(each => (each.name, Int(each.length), each.lanes))
+      == sketch.sections.map(each => (each.name, each.length, each.lanes))
+    expect road.sections.map(each => each.lines.map(line => written(line)).join(" "))
+      == sketch.sections.map(each => each.markings.join(" "))
+    for at in 0..road.joints.size { expect_joint(sketch, road, at) }
+  }
 }

@@ -3,52 +3,71 @@ import random
 import ./plan
 import ./road { Road }
 import ./routing { Leg, Trip }
+import ./sketches { Link, LinkKind, Sketch, Stretch }
 
 const markings: List<Text> = [":", ":", ":", ":", "|", "||"]
 
-// Returns the text of a valid plan with up to five sections of up to four lanes.
-pub fn random_plan(seed: u64) -> Text {
-  var rng = random.new(seed), lanes = 1 + rng.below(4)
-  var text = section_line(edit rng, 0, lanes)
-  for at in 1..=rng.below(5) {
-    next_lanes = 1 + rng.below(4)
-    next = section_line(edit rng, at, next_lanes)
-    text.add("feed {rng.below(lanes)} to {rng.below(next_lanes)}\n")
+// Each section takes these in its own order, so a lane's name says nothing about its place.
+const lane_names: List<Text> = ["a", "b", "c", "1", "2"]
 
-    // A line that would be refused, as for a crossing, is left out.
-    for attempt in 0..rng.below(14) {
-      line = connection_line(edit rng, "{at}.{attempt}", lanes, next_lanes)
-      _ = plan.parse(text + line + next) catch _ { continue }
-      text.add(line)
+// Returns a valid plan with up to five sections of up to four lanes. The parser has no say in it.
+pub fn random_sketch(seed: u64) -> Sketch {
+  var rng = random.new(seed)
+  var sketch = Sketch { sections: [random_section(edit rng, 0)], joints: [] }
+  for at in 0..rng.below(5) {
+    sketch.sections.push(random_section(edit rng, at + 1))
+    sketch.joints.push([random_feed(edit rng, sketch, at, 1, 0)])
+    for attempt in 0..rng.below(16) {
+      link = random_link(edit rng, sketch, at, "{at}.{attempt}")
+      sketch.joints[at].push(link)
+      if sketch.has_repeat(at) or sketch.has_crossing(at) { _ = sketch.joints[at].pop() }
     }
 
-    text.add(next)
-    lanes = next_lanes
+    // This keeps the ramps in their order, and lets any kind of line come first.
+    first = sketch.joints[at].remove(0)
+    place = rng.below(sketch.joints[at].size + 1)
+    sketch.joints[at].insert(place, first)
   }
 
-  text
+  sketch
 }
+
+pub fn random_plan(seed: u64) -> Text { random_sketch(seed).text() }
 
 pub fn random_road(seed: u64) -> Road { plan.parse(random_plan(seed)).road }
 
-fn section_line(edit rng: random.Rng, at: Int, lanes: Int) -> Text {
-  var line = "section \"S{at}\" {100 + 100 * rng.below(5)}m 0"
-  for lane in 1..lanes { line.add(" {markings[rng.below(markings.size)]} {lane}") }
-  line + "\n"
-}
-
-fn connection_line(edit rng: random.Rng, name: Str, before: Int, after: Int) -> Text {
-  side = if rng.below(2) == 0 { "left" } else { "right" }
-  bridge: Text = if rng.below(5) == 0 { " bridge {1 + rng.below(2)}" } else { "" }
-  match rng.below(6) {
-    0 => "entrance {side} \"E{name}\" to {ramp_lanes(edit rng, after)}{bridge}\n"
-    1 => "exit {side} \"X{name}\" from {ramp_lanes(edit rng, before)}{bridge}\n"
-    else => "feed {rng.below(before)} to {rng.below(after)}{bridge}\n"
+fn random_section(edit rng: random.Rng, at: Int) -> Stretch {
+  count = 1 + rng.below(4)
+  Stretch {
+    name: "S{at}",
+    length: 100 + 100 * rng.below(5),
+    lanes: rng.sample(lane_names, count),
+    markings: pick(edit rng, markings, count - 1),
   }
 }
 
-fn ramp_lanes(edit rng: random.Rng, lanes: Int) -> Text {
-  if rng.below(4) == 0 { "{rng.below(lanes)} {rng.below(lanes)}" } else { "{rng.below(lanes)}" }
+// Returns a line for joint `at`, which may cross or repeat the others.
+pub fn random_link(edit rng: random.Rng, sketch: Sketch, at: Int, name: Str) -> Link {
+  side = if rng.below(2) == 0 { "left" } else { "right" }
+  level = if rng.below(5) == 0 { 1 + rng.below(2) } else { 0 }
+  count = if rng.below(4) == 0 { 2 } else { 1 }
+  (kind, section) = match rng.below(6) {
+    0 => (LinkKind.entrance, at + 1)
+    1 => (LinkKind.exit, at)
+    else => return random_feed(edit rng, sketch, at, count, level)
+  }
+
+  sketches.ramp(kind, side, "R{name}", pick(edit rng, sketch.sections[section].lanes, count), level)
+}
+
+fn random_feed(edit rng: random.Rng, sketch: Sketch, at: Int, count: Int, level: Int) -> Link {
+  from = pick(edit rng, sketch.sections[at].lanes, count)
+  Link { kind: :feed, from, to: pick(edit rng, sketch.sections[at + 1].lanes, count), level }
+}
+
+// The same one may be picked twice.
+fn pick(edit rng: random.Rng, names: [Text], count: Int) -> List<Text> {
+  List.filled_by(count, _ => names[rng.below(names.size)])
 }
 
 // The plain model of routing: it lists every permitted way to make a trip.
