@@ -46,7 +46,7 @@ test "one more line in a valid plan is refused exactly if it crosses or repeats"
   for at, links in valid.joints {
     for _ in 0..10 {
       var sketch = copy valid
-      link = samples.random_link(edit rng, valid, at, "new")
+      link = samples.random_link(edit rng, valid, at)
       sketch.joints[at].insert(rng.below(links.size + 1), link)
       expect_fair_verdict(sketch, at)
     }

@@ -1,4 +1,6 @@
 import ./plan
+import ./samples
+import ./sketches { End, Sketch }
 
 const road_text = """
   section "A" 100m a : b
@@ -47,4 +49,36 @@ test "a journey's ends have to exist, in order" {
     message: "expected `start` or a ramp's name in quotes, but found end",
     ..,
   }
+}
+
+fn names(road: Road, at: Int, lanes: [Int]) -> (Int, List<Text>) {
+  (at, lanes.map(lane => road.sections[at].lanes[lane]))
+}
+
+fn ramp_name(end: End) -> Text? {
+  if end is :ramp(name) { name } else { none }
+}
+
+test "any two ends make the trip that was written, unless the exit comes first" (seed: u64) {
+  sketch = samples.random_sketch(seed)
+  for errand in samples.every_errand(sketch) {
+    parsed = plan.parse(Sketch { ..sketch, errands: [errand] }.text()) catch mistake {
+      expect not sketch.runs_forward(errand) and mistake.message.contains("doesn't come after")
+      continue
+    }
+
+    [journey] = parsed.journeys else panic("expected one journey")
+    trip = journey.trip
+    expect sketch.runs_forward(errand) and journey.label == errand.label()
+    expect names(parsed.road, trip.first, trip.start_lanes) == sketch.locate(errand.from, :entrance)
+    expect names(parsed.road, trip.last, trip.end_lanes) == sketch.locate(errand.to, :exit)
+    expect journey.entrance?.name == ramp_name(errand.from)
+    expect journey.exit?.name == ramp_name(errand.to)
+  }
+}
+
+test "a plan has the journeys that it asks for, in order, or else the usual ones" (seed: u64) {
+  sketch = samples.random_sketch(seed)
+  expect plan.parse(sketch.text()).journeys.map(journey => journey.label)
+    == sketch.journeys().map(errand => errand.label())
 }

@@ -3,7 +3,7 @@ import random
 import ./plan
 import ./road { Road }
 import ./routing { Leg, Trip }
-import ./sketches { Link, LinkKind, Sketch, Stretch }
+import ./sketches { Errand, Link, LinkKind, Sketch, Stretch }
 
 const markings: List<Text> = [":", ":", ":", ":", "|", "||"]
 
@@ -17,8 +17,8 @@ pub fn random_sketch(seed: u64) -> Sketch {
   for at in 0..rng.below(5) {
     sketch.sections.push(random_section(edit rng, at + 1))
     sketch.joints.push([random_feed(edit rng, sketch, at, 1, 0)])
-    for attempt in 0..rng.below(16) {
-      link = random_link(edit rng, sketch, at, "{at}.{attempt}")
+    for _ in 0..rng.below(16) {
+      link = random_link(edit rng, sketch, at)
       sketch.joints[at].push(link)
       if sketch.has_repeat(at) or sketch.has_crossing(at) { _ = sketch.joints[at].pop() }
     }
@@ -29,7 +29,16 @@ pub fn random_sketch(seed: u64) -> Sketch {
     sketch.joints[at].insert(place, first)
   }
 
+  // Some plans ask for no journeys, and get the usual ones.
+  count = if rng.below(4) == 0 { 0 } else { 1 + rng.below(12) }
+  errands = every_errand(sketch).filter(errand => sketch.runs_forward(errand))
+  sketch.errands = rng.sample(errands, min(count, errands.size))
   sketch
+}
+
+// Pairs every start with every end, even one that comes before it.
+pub fn every_errand(sketch: Sketch) -> List<Errand> {
+  sketch.ends(:entrance).flat_map(from => sketch.ends(:exit).map(to => Errand { from, to }))
 }
 
 pub fn random_plan(seed: u64) -> Text { random_sketch(seed).text() }
@@ -47,7 +56,7 @@ fn random_section(edit rng: random.Rng, at: Int) -> Stretch {
 }
 
 // Returns a line for joint `at`, which may cross or repeat the others.
-pub fn random_link(edit rng: random.Rng, sketch: Sketch, at: Int, name: Str) -> Link {
+pub fn random_link(edit rng: random.Rng, sketch: Sketch, at: Int) -> Link {
   side = if rng.below(2) == 0 { "left" } else { "right" }
   level = if rng.below(5) == 0 { 1 + rng.below(2) } else { 0 }
   count = if rng.below(4) == 0 { 2 } else { 1 }
@@ -57,7 +66,9 @@ pub fn random_link(edit rng: random.Rng, sketch: Sketch, at: Int, name: Str) -> 
     else => return random_feed(edit rng, sketch, at, count, level)
   }
 
-  sketches.ramp(kind, side, "R{name}", pick(edit rng, sketch.sections[section].lanes, count), level)
+  // Entrances and exits are numbered separately, so many an exit has an entrance's name.
+  name = "R{sketch.ends(kind).count(end => end is :ramp(_))}"
+  sketches.ramp(kind, side, name, pick(edit rng, sketch.sections[section].lanes, count), level)
 }
 
 fn random_feed(edit rng: random.Rng, sketch: Sketch, at: Int, count: Int, level: Int) -> Link {

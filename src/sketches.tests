@@ -21,8 +21,13 @@ pub data Link {
 // Leads from one lane to another.
 pub data Wire { from: Text, to: Text, level: Int }
 
+// One end of a journey: any lane at that end of the highway, one lane there, or a ramp.
+pub type End = highway | lane(Text) | ramp(Text)
+
+pub data Errand { from: End, to: End }
+
 // `joints[i]` has the lines between sections i and i + 1.
-pub data Sketch { sections: List<Stretch>, joints: List<List<Link>> }
+pub data Sketch { sections: List<Stretch>, joints: List<List<Link>>, errands: List<Errand> = [] }
 
 pub fn ramp(kind: LinkKind, side: Str, name: Str, lanes: [Text], level: Int) -> Link {
   own = List.filled_by(lanes.size, lane => "{name}/{lane}")
@@ -83,6 +88,60 @@ pub fn Sketch.has_repeat(self, at: Int) -> Bool {
   Set.of(pairs).size < pairs.size
 }
 
+// Lists all that a journey could start from if `kind` is an entrance, or else end at.
+pub fn Sketch.ends(self, kind: LinkKind) -> List<End> {
+  section = @sections[if kind is :entrance { 0 } else { @joints.size }]
+  var ends = section.lanes.map(lane => End.lane(lane))
+  for at in 0..@joints.size {
+    ends.append(@links(at, kind).map(link => End.ramp(link.name)))
+  }
+
+  ends + [End.highway]
+}
+
+// Returns the section that an end stands for, and its lanes there.
+pub fn Sketch.locate(self, end: End, kind: LinkKind) -> (Int, List<Text>) {
+  outermost = if kind is :entrance { 0 } else { @joints.size }
+  if end is :highway { return (outermost, @sections[outermost].lanes) }
+  if end is :lane(name) { return (outermost, [name]) }
+  for at in 0..@joints.size {
+    for link in @links(at, kind) {
+      if end != :ramp(link.name) { continue }
+      return if kind is :entrance { (at + 1, link.to) } else { (at, link.from) }
+    }
+  }
+
+  panic("there's no such ramp")
+}
+
+pub fn Sketch.runs_forward(self, errand: Errand) -> Bool {
+  @locate(errand.from, :entrance).0 <= @locate(errand.to, :exit).0
+}
+
+// Returns the journeys that should be shown, which are the usual ones if it asks for none.
+pub fn Sketch.journeys(self) -> List<Errand> {
+  if not @errands.is_empty() { return @errands }
+  @ends(:entrance).filter(from => from is not :highway).map(from => Errand { from, to: :highway })
+}
+
+pub fn Errand.label(self) -> Text { "{@from.label("Start")} → {@to.label("End")}" }
+
+fn End.label(self, highway: Str) -> Text {
+  match self {
+    :highway => highway
+    :lane(name) => "{highway}, lane {name}"
+    :ramp(name) => name
+  }
+}
+
+fn End.text(self, highway: Str) -> Text {
+  match self {
+    :highway => highway
+    :lane(name) => "{highway} lane {name}"
+    :ramp(name) => "\"{name}\""
+  }
+}
+
 pub fn Sketch.text(self) -> Text {
   var text = ""
   for at, section in @sections {
@@ -92,6 +151,10 @@ pub fn Sketch.text(self) -> Text {
     if @joints.get(at) is some(links) {
       for link in links { text.add("{link.text()}\n") }
     }
+  }
+
+  for errand in @errands {
+    text.add("journey from {errand.from.text("start")} to {errand.to.text("end")}\n")
   }
 
   text
