@@ -1,3 +1,4 @@
+import ./models
 import ./plan
 import ./samples
 
@@ -26,21 +27,9 @@ test "a lane that runs on for a while may still not continue" {
   ]
 }
 
-// Lists every chain of lanes that feed each other from the first section to the last.
-fn unbroken_chains(road: Road) -> List<List<Int>> {
-  var chains = road.sections[0].all_lanes().map(lane => List.filled(1, lane))
-  for at, joint in road.joints {
-    chains = chains.flat_map(chain => {
-      joint.feeds.filter(feed => feed.from == chain[at]).map(feed => chain + [feed.to])
-    })
-  }
-
-  chains
-}
-
 test "through lanes are those on an unbroken chain, and each count is a best way's" (seed: u64) {
   road = samples.random_road(seed)
-  chains = unbroken_chains(road)
+  chains = models.unbroken_chains(road)
   last = road.joints.size
   for at, lanes in survey(road) {
     for lane, prospect in lanes {

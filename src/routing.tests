@@ -1,3 +1,4 @@
+import ./models { lines_crossed }
 import ./plan
 import ./samples
 
@@ -21,12 +22,12 @@ test "solid lines and dividers can make a trip impossible" {
   expect way_through(two_sections("a : b", "a b", "a : b"), [], [1]) is none
 }
 
-test "following a fork isn't a lane change" {
-  expect way_through(two_sections("a", "a a to a b", "a | b"), [0], [1]) == [(0, 0), (1, 1)]
+test "of two lanes that are as near and as good, the left one is taken" {
+  expect way_through(two_sections("a : b : c", "a c", "a | c"), [1], [0, 1]) == [(1, 0), (0, 0)]
 }
 
-fn lines_crossed(legs: [Leg]) -> Int {
-  legs.sum(leg => max(leg.enter, leg.leave) - min(leg.enter, leg.leave))
+test "following a fork isn't a lane change" {
+  expect way_through(two_sections("a", "a a to a b", "a | b"), [0], [1]) == [(0, 0), (1, 1)]
 }
 
 test "the way that's found is the best of all the permitted ones" (
@@ -41,10 +42,11 @@ test "the way that's found is the best of all the permitted ones" (
   start_lanes = lanes_in_mask(road.sections[first], starts)
   trip = Trip { first, last, start_lanes, end_lanes: lanes_in_mask(road.sections[last], ends) }
 
-  ways = samples.every_way(road, trip)
+  ways = models.every_way(road, trip)
   found = best_way(road, trip)
   expect found.map(legs => lines_crossed(legs)) == ways.map(legs => lines_crossed(legs)).min()
   if found is some(legs) { expect ways.has(legs) }
+  expect found == models.chosen_way(road, trip)
 }
 
 // Picks at least one lane.

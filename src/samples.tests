@@ -1,8 +1,7 @@
-// Builds small random plans, and lists their ways, for the tests of other modules.
+// Builds small random plans, for the tests of other modules.
 import random
 import ./plan
 import ./road { Road }
-import ./routing { Leg, Trip }
 import ./sketches { Errand, Link, LinkKind, Sketch, Stretch }
 
 const markings: List<Text> = [":", ":", ":", ":", "|", "||"]
@@ -79,29 +78,4 @@ fn random_feed(edit rng: random.Rng, sketch: Sketch, at: Int, count: Int, level:
 // The same one may be picked twice.
 fn pick(edit rng: random.Rng, names: [Text], count: Int) -> List<Text> {
   List.filled_by(count, _ => names[rng.below(names.size)])
-}
-
-// The plain model of routing: it lists every permitted way to make a trip.
-pub fn every_way(road: Road, trip: Trip) -> List<List<Leg>> {
-  trip.start_lanes.flat_map(lane => ways_onward(road, trip, trip.first, lane))
-}
-
-// Lists every permitted way to finish the trip, for a driver who enters section `at` in `enter`.
-fn ways_onward(road: Road, trip: Trip, at: Int, enter: Int) -> List<List<Leg>> {
-  var ways = List<List<Leg>>()
-  section = road.sections[at]
-  for leave in 0..section.lanes.size {
-    if section.lines[min(enter, leave)..max(enter, leave)].any(line => line != :dashed) { continue }
-    leg: List<Leg> = [Leg { enter, leave }]
-    if at == trip.last {
-      if trip.end_lanes.has(leave) { ways.push(leg) }
-      continue
-    }
-
-    for feed in road.joints[at].feeds.filter(each => each.from == leave) {
-      for rest in ways_onward(road, trip, at + 1, feed.to) { ways.push(leg + rest) }
-    }
-  }
-
-  ways
 }

@@ -1,5 +1,5 @@
+import ./models
 import ./plan
-import ./routing { Leg, Trip }
 import ./samples
 
 // Puts a section of 400 m, with these lanes and connections, between two with lanes a and b.
@@ -41,65 +41,12 @@ test "cutting across to an exit on the other side is a weave" {
   expect kinds(enters, "a : b : c", `exit left "Out" from a`) == ["two-sided weave"]
 }
 
-fn ways(
-  road: Road,
-  first: Size,
-  last: Size,
-  start_lanes: [Int],
-  end_lanes: [Int],
-) -> List<List<Leg>> {
-  samples.every_way(road, Trip { first, last, start_lanes, end_lanes })
-}
-
-fn all_meet(ours: [List<Leg>], theirs: [List<Leg>]) -> Bool {
-  ours.size > 0 and theirs.size > 0 and ours.all(one => theirs.all(other => meet(one, other)))
-}
-
-fn meet(one: [Leg], other: [Leg]) -> Bool {
-  for i, leg in one {
-    if (leg.enter - other[i].enter) * (leg.leave - other[i].leave) <= 0 { return true }
-  }
-
-  false
-}
-
-fn plain_weaves(road: Road, longest: Int) -> List<(Text, Text, Int)> {
-  var expected = List<(Text, Text, Int)>()
-  for at, joint in road.joints {
-    for entrance in joint.ramps.filter(ramp => ramp.kind is :entrance) {
-      on_ramp = entrance.connections.map(each => each.to)
-      upstream = joint.feeds.map(feed => feed.to)
-      for last in at + 1..road.joints.size {
-        length = road.sections[at + 1..=last].sum(section => Int(section.length))
-        onward = road.joints[last].feeds.map(feed => feed.from)
-        for exit in road.joints[last].ramps.filter(
-          ramp => ramp.kind is :exit and length <= longest
-        ) {
-          off_ramp = exit.connections.map(each => each.from)
-          if all_meet(
-            ways(road, at + 1, last, on_ramp, onward),
-            ways(road, at + 1, last, upstream, off_ramp),
-          )
-              or all_meet(
-                ways(road, at + 1, last, on_ramp, off_ramp),
-                ways(road, at + 1, last, upstream, onward),
-              ) {
-            expected.push((entrance.name, exit.name, length))
-          }
-        }
-      }
-    }
-  }
-
-  expected
-}
-
 // Many random roads have no weave, so each run tries a batch of them.
 test "the weaves are those where every pair of permitted ways meets" (seed: u64) {
   for extra in 0..u64(20) {
     road = samples.random_road(seed +% extra)
     found =
-      find_weaves(road, 800).map(weave => (weave.entrance.name, weave.exit.name, weave.length))
-    expect found == plain_weaves(road, 800)
+      find_weaves(road, 800).map(weave => (Int(weave.first), Int(weave.last), weave.summary()))
+    expect found == models.weaves(road, 800).map(weave => (weave.first, weave.last, weave.label))
   }
 }
