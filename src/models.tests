@@ -1,6 +1,7 @@
 // Slow, plain searches that say what should be found on a road, for the tests of other modules.
 import ./road { Road }
 import ./routing { Leg, Trip }
+import ./sketches { Errand, Sketch }
 
 // The plain model of routing: it lists every permitted way to make a trip.
 pub fn every_way(road: Road, trip: Trip) -> List<List<Leg>> {
@@ -37,6 +38,42 @@ pub fn chosen_way(road: Road, trip: Trip) -> List<Leg>? {
   ways.min_by(legs => {
     (lines_crossed(legs), legs.map(leg => (leg.enter, lines_crossed([leg]), leg.leave)))
   })
+}
+
+// Returns the trip that a journey's written ends stand for.
+pub fn trip_of(sketch: Sketch, errand: Errand) -> Trip {
+  (first, starts) = sketch.locate(errand.from, :entrance)
+  (last, ends) = sketch.locate(errand.to, :exit)
+  Trip {
+    first,
+    last,
+    start_lanes: starts.map(lane => sketch.sections[first].index(lane)),
+    end_lanes: ends.map(lane => sketch.sections[last].index(lane)),
+  }
+}
+
+pub fn summary(way: List<Leg>?) -> Text {
+  match way.map(legs => lines_crossed(legs)) {
+    none => "no permitted way"
+    some(0) => "no lane changes"
+    some(1) => "1 lane change"
+    some(changes) => "{changes} lane changes"
+  }
+}
+
+// Returns the fewest lane changes from a lane of section `at` to the end of the road.
+pub fn changes_to_stay_on(road: Road, at: Int, lane: Int) -> Int? {
+  last = road.joints.size
+  trip = Trip { first: at, last, start_lanes: [lane], end_lanes: road.sections[last].all_lanes() }
+  every_way(road, trip).map(legs => lines_crossed(legs)).min()
+}
+
+// Returns the words for a lane that doesn't feed the next section.
+pub fn fate(sketch: Sketch, at: Int, lane: Str) -> Text? {
+  links = try sketch.joints.get(at)
+  leaving = links.filter(link => link.from.any(from => from == lane))
+  if leaving.is_empty() { return "ends" }
+  if leaving.all(link => link.kind is :exit) { "exit only" } else { none }
 }
 
 // Lists every chain of lanes that feed each other from the first section to the last.

@@ -1,4 +1,8 @@
+import ./models
 import ./plan
+import ./road { Road }
+import ./samples
+import ./sketches { Sketch }
 
 const sample = """
   title "A1"
@@ -67,4 +71,61 @@ test "the examples" {
     "2 lane changes",
     "Southbound loop → Northbound loop: 180 m weave",
   ]
+}
+
+fn expected_lanes(sketch: Sketch, road: Road) -> List<Text> {
+  chains = models.unbroken_chains(road)
+  var lines: List<Text> = ["Lanes, from left to right"]
+  for at, section in sketch.sections {
+    lines.push("  {section.name}, {section.length} m")
+    for lane, name in section.lanes {
+      fate = models.fate(sketch, at, name).map(words => "{words}, ") else ""
+      prospect: Text = match models.changes_to_stay_on(road, at, lane) {
+        _ if chains.any(chain => chain[at] == lane) => "through lane"
+        none => "{fate}no permitted way to the end"
+        some(0) => "continues to the end"
+        some(1) => "{fate}1 lane change to stay on"
+        some(changes) => "{fate}{changes} lane changes to stay on"
+      }
+
+      lines.push("    {name}: {prospect}")
+    }
+  }
+
+  lines
+}
+
+fn expected_journeys(sketch: Sketch, road: Road) -> List<Text> {
+  var lines: List<Text> = ["", "Journeys"]
+  for index, errand in sketch.journeys() {
+    trip = models.trip_of(sketch, errand)
+    way = models.chosen_way(road, trip)
+    lines.push("  {index + 1}. {errand.label()}: {models.summary(way)}")
+    legs = way else continue
+    for step, section in sketch.sections[trip.first..=trip.last] {
+      from = section.lanes[legs[step].enter]
+      to = section.lanes[legs[step].leave]
+      if from != to { lines.push("       {from} to {to} in {section.name}") }
+    }
+  }
+
+  lines
+}
+
+fn expected_weaves(road: Road, short: Int) -> List<Text> {
+  var lines: List<Text> = ["", "Weaves of {short} m or less"]
+  weaves = models.weaves(road, short)
+  if weaves.is_empty() { lines.push("  none") }
+  lines + weaves.map(weave => "  {weave.label}")
+}
+
+test "every line of the report is what the plain searches find for the written plan" (seed: u64) {
+  for short in 300..=900 by 100 {
+    sketch = samples.random_sketch(seed +% u64(short))
+    parsed = plan.parse(sketch.text())
+    road = parsed.road
+    expected =
+      expected_lanes(sketch, road) + expected_journeys(sketch, road) + expected_weaves(road, short)
+    expect write(Study(parsed, short)) == expected.join("\n") + "\n"
+  }
 }
