@@ -1,0 +1,105 @@
+// Compares the road in the SVG with the plan as it was written.
+import ./drawings { Drawing }
+import ./models
+import ./plan
+import ./samples
+import ./sketches { Sketch }
+
+// Many random roads are small, so each run tries a batch of them.
+fn batch(seed: u64) -> List<Sketch> {
+  List.filled_by(4, extra => samples.random_sketch(seed +% u64(extra)))
+}
+
+test "sections are drawn in order, each under its name and length" (seed: u64) {
+  sketch = samples.random_sketch(seed)
+  drawing = drawings.of(sketch)
+  expect drawing.columns.size == sketch.sections.size
+  for at, column in drawing.columns {
+    if at > 0 { expect drawing.columns[at - 1].right < column.left }
+    section = sketch.sections[at]
+    headings = drawing.all("text", "heading middle") + drawing.all("text", "note middle")
+    expect headings.filter(each => each.is_in(column)).map(each => each.text)
+      == [section.name, "{section.length} m"]
+  }
+}
+
+// Returns the class of a lane's surface, and how its label ends.
+fn shading(changes: Int?) -> (Text, Text) {
+  match changes {
+    none => ("stranded", " · no way on")
+    some(0) => ("continuing", "")
+    some(1) => ("one_change", " · +1")
+    some(several) => ("several_changes", " · +{several}")
+  }
+}
+
+test "lanes are drawn and named from left to right, and show what it takes to stay on" (seed: u64) {
+  for sketch in batch(seed) {
+    drawing = drawings.of(sketch)
+    road = plan.parse(sketch.text()).road
+    for at, section in sketch.sections {
+      lanes = drawing.lanes(at)
+      expect lanes.size == section.lanes.size
+      for lane, name in section.lanes {
+        (class, ending) = shading(models.changes_to_stay_on(road, at, lane))
+        fate = models.fate(sketch, at, name).map(words => " · {words}") else ""
+        label = drawing.label(lanes[lane])
+        expect label.text == "{name}{fate}{ending}" and label.order > lanes[lane].order
+        expect lanes[lane].class == class and lanes[lane].layer == 0
+      }
+    }
+  }
+}
+
+// Reads what's between each two lanes of section `at`, as a plan would write it.
+fn markings_seen(drawing: Drawing, at: Int) -> List<Text> {
+  lanes = drawing.lanes(at)
+  List.filled_by(lanes.size - 1, i => {
+    gap = lanes[i + 1].top.start - lanes[i].bottom.start
+    painted = drawing.lines.filter(line => {
+      line.sweep == lanes[i].bottom
+        and line.layer == 0
+        and line.order > max(lanes[i].order, lanes[i + 1].order)
+    })
+
+    match (gap, painted.map(line => line.class).join(" and ")[..]) {
+      (0, "dashed") => ":"
+      (0, "solid") => "|"
+      (48, "") => "||"
+      (_, classes) => "a gap of {gap} with {classes}"
+    }
+  })
+}
+
+test "the lines between a section's lanes are those that were written" (seed: u64) {
+  for sketch in batch(seed) {
+    drawing = drawings.of(sketch)
+    for at, section in sketch.sections {
+      expect markings_seen(drawing, at) == section.markings
+      expect drawing.lines.count(line => line.sweep.spans(drawing.columns[at]))
+        == section.markings.count(marking => marking != "||")
+    }
+  }
+}
+
+// Returns what the style sheet gives a class for one property.
+fn styled(drawing: Drawing, class: Str, property: Str) -> Text? {
+  (_, rest) = drawing.style.cut_text(" .{class} \{")
+  (_, value) = (try rest).cut('}').0.cut_text(" {property}: ")
+  (try value).cut(';').0.trim()
+}
+
+test "only a dashed line is styled with gaps, and each kind of surface has its own colour" {
+  drawing = drawings.of(samples.random_sketch(0))
+  expect styled(drawing, "dashed", "stroke-dasharray") == "10 12"
+  expect drawing.style.count("dasharray") == 1
+
+  surfaces = ["continuing", "one_change", "several_changes", "stranded", "ramp"]
+  fills = surfaces.filter_map(class => styled(drawing, class, "fill"))
+  expect Set.of(fills).size == surfaces.size
+  for line in ["solid", "dashed", "edge"] {
+    expect styled(drawing, line, "stroke") is some(colour) and not fills.has(colour)
+  }
+
+  expect styled(drawing, "weave", "fill") is not none
+}
