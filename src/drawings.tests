@@ -5,7 +5,7 @@ import scan
 import ./picture
 import ./plan
 import ./road { Metres }
-import ./sketches { Sketch }
+import ./sketches { Sketch, Wire }
 import ./study { Study }
 
 // `group` is the class of the <g> around it. `layer` counts the levels begun before it, less one.
@@ -26,6 +26,8 @@ pub data Sweep { left: Int, right: Int, start: Int, end: Int }
 
 // A piece of pavement.
 pub data Band { top: Sweep, bottom: Sweep, class: Text, layer: Int, order: Int }
+
+pub data Course { top: Sweep, bottom: Sweep, layer: Int }
 
 // A line that's painted on the pavement.
 pub data Stroke { sweep: Sweep, class: Text, layer: Int, order: Int }
@@ -173,4 +175,31 @@ pub fn Drawing.label(self, lane: Band) -> Element {
   [label] =
     @all("text", "lane").filter(each => each.is_in(lane.rect())) else panic("a lane has one label")
   label
+}
+
+// Returns the space between section `at` and the next.
+pub fn Drawing.joint(self, at: Int) -> Rect {
+  Rect { ..@columns[at], left: @columns[at].right, right: @columns[at + 1].left }
+}
+
+// Returns the lanes and ramps that lead into joint `at`, from the top.
+pub fn Drawing.leading_in(self, at: Int) -> List<Rect> {
+  bands = @bands.filter(band => band.top.right == @joint(at).left)
+  bands.map(band => band.rect()).sorted_by(rect => rect.top)
+}
+
+// Returns the lanes and ramps that lead out of joint `at`, from the top.
+pub fn Drawing.leading_out(self, at: Int) -> List<Rect> {
+  bands = @bands.filter(band => band.top.left == @joint(at).right)
+  bands.map(band => band.rect()).sorted_by(rect => rect.top)
+}
+
+// Returns where a wire of joint `at` should be drawn, given where its two lanes are.
+pub fn Drawing.course(self, sketch: Sketch, at: Int, wire: Wire) -> Course {
+  from = @leading_in(at)[sketches.index_in(sketch.leading_in(at), wire.from)]
+  to = @leading_out(at)[sketches.index_in(sketch.leading_out(at), wire.to)]
+  top = Sweep { left: from.right, right: to.left, start: from.top, end: to.top }
+  levels = Set.of(sketch.joints.flat_map(links => links.map(link => link.level)) + [0]).keys()
+  layer = levels.count(level => level < wire.level)
+  Course { top, bottom: Sweep { ..top, start: from.bottom, end: to.bottom }, layer }
 }

@@ -3,12 +3,6 @@ import ./drawings { Drawing }
 import ./models
 import ./plan
 import ./samples
-import ./sketches { Sketch }
-
-// Many random roads are small, so each run tries a batch of them.
-fn batch(seed: u64) -> List<Sketch> {
-  List.filled_by(4, extra => samples.random_sketch(seed +% u64(extra)))
-}
 
 test "sections are drawn in order, each under its name and length" (seed: u64) {
   sketch = samples.random_sketch(seed)
@@ -34,7 +28,7 @@ fn shading(changes: Int?) -> (Text, Text) {
 }
 
 test "lanes are drawn and named from left to right, and show what it takes to stay on" (seed: u64) {
-  for sketch in batch(seed) {
+  for sketch in samples.batch(seed) {
     drawing = drawings.of(sketch)
     road = plan.parse(sketch.text()).road
     for at, section in sketch.sections {
@@ -72,7 +66,7 @@ fn markings_seen(drawing: Drawing, at: Int) -> List<Text> {
 }
 
 test "the lines between a section's lanes are those that were written" (seed: u64) {
-  for sketch in batch(seed) {
+  for sketch in samples.batch(seed) {
     drawing = drawings.of(sketch)
     for at, section in sketch.sections {
       expect markings_seen(drawing, at) == section.markings

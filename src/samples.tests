@@ -40,6 +40,11 @@ pub fn every_errand(sketch: Sketch) -> List<Errand> {
   sketch.ends(:entrance).flat_map(from => sketch.ends(:exit).map(to => Errand { from, to }))
 }
 
+// Many random roads are small, so a run can try a batch of them.
+pub fn batch(seed: u64) -> List<Sketch> {
+  List.filled_by(4, extra => random_sketch(seed +% u64(extra)))
+}
+
 pub fn random_plan(seed: u64) -> Text { random_sketch(seed).text() }
 
 pub fn random_road(seed: u64) -> Road { plan.parse(random_plan(seed)).road }

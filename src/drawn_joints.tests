@@ -1,0 +1,180 @@
+// Compares the ramps, connections and tapers in the SVG with the plan as it was written.
+import ./drawings { Band, Course, Drawing, Rect, Sweep }
+import ./models
+import ./plan
+import ./samples
+import ./sketches { Sketch, Stretch, Wire }
+
+fn for_each_joint(seed: u64, check: fn(Sketch, Drawing, Int)) {
+  for sketch in samples.batch(seed) {
+    drawing = drawings.of(sketch)
+    for at in 0..sketch.joints.size { check(sketch, drawing, at) }
+  }
+}
+
+// `rects` are drawn for `names`, of which the section's own lanes run the whole of `column`.
+fn expect_line_up(rects: [Rect], names: [Text], section: Stretch, column: Rect) {
+  expect rects.map(rect => rect.right - rect.left == column.right - column.left)
+    == names.map(name => section.lanes.has(name))
+  for i, rect in rects {
+    expect rect.bottom - rect.top == 48
+    if i > 0 { expect rects[i - 1].bottom <= rect.top }
+  }
+}
+
+test "ramps lie on their own sides, in order, each beside its sign" (seed: u64) {
+  for_each_joint(seed, (sketch, drawing, at) => {
+    (ins, outs) = (drawing.leading_in(at), drawing.leading_out(at))
+    expect_line_up(ins, sketch.leading_in(at), sketch.sections[at], drawing.columns[at])
+    expect_line_up(outs, sketch.leading_out(at), sketch.sections[at + 1], drawing.columns[at + 1])
+    for link in sketch.joints[at].filter(each => each.kind is not :feed) {
+      lanes = if link.kind is :entrance {
+        link.from.map(name => ins[sketches.index_in(sketch.leading_in(at), name)])
+      } else {
+        link.to.map(name => outs[sketches.index_in(sketch.leading_out(at), name)])
+      }
+
+      found = drawing.elements.find_where(
+        each => each.group == link.kind.name and each.text == link.name
+      ) else panic("a ramp has a sign")
+      sign = drawing.elements[found - 1].rect()
+      expect drawing.elements[found].is_in(sign)
+      expect sign.top + sign.bottom == lanes[0].top + lanes[lanes.size - 1].bottom
+      gap = if link.kind is :entrance {
+        lanes[0].left - sign.right
+      } else {
+        sign.left - lanes[0].right
+      }
+
+      expect 0 <= gap <= 16
+    }
+  })
+}
+
+fn bands_in(drawing: Drawing, joint: Rect) -> List<Band> {
+  drawing.bands.filter(band => joint.left <= band.top.left and band.top.right <= joint.right)
+}
+
+fn is_taper(band: Band) -> Bool {
+  band.top.start == band.bottom.start or band.top.end == band.bottom.end
+}
+
+test "each connection joins its two lanes on its own level, and no other is drawn" (seed: u64) {
+  for_each_joint(seed, (sketch, drawing, at) => {
+    drawn = bands_in(drawing, drawing.joint(at)).filter(band => not is_taper(band))
+    expect drawn.size == sketch.wires(at).size
+    for link in sketch.joints[at] {
+      for wire in link.wires() {
+        course = drawing.course(sketch, at, wire)
+        band = drawn.first_where(
+          each => Course { top: each.top, bottom: each.bottom, layer: each.layer } == course
+        ) else panic("{wire} isn't drawn")
+        expect band.class
+          == if link.kind is :feed {
+            drawing.lanes(at + 1)[sketch.sections[at + 1].index(wire.to)].class
+          } else {
+            "ramp"
+          }
+      }
+    }
+
+    // Whatever the plan says, the picture shows no crossing on one level.
+    for one in drawn {
+      for other in drawn.filter(each => each.layer == one.layer) {
+        expect (one.top.start - other.top.start) * (one.top.end - other.top.end) >= 0
+      }
+    }
+  })
+}
+
+test "a lane tapers exactly where it has no connection" (seed: u64) {
+  for_each_joint(seed, (sketch, drawing, at) => {
+    tapers = bands_in(drawing, drawing.joint(at)).filter(band => is_taper(band))
+    var expected = 0
+    for lane, band in drawing.lanes(at) {
+      if sketch.wires(at).any(wire => wire.from == sketch.sections[at].lanes[lane]) { continue }
+      expected += 1
+      expect tapers.any(taper => continues(band, taper) and taper.class == band.class)
+    }
+
+    for lane, band in drawing.lanes(at + 1) {
+      if sketch.wires(at).any(wire => wire.to == sketch.sections[at + 1].lanes[lane]) { continue }
+      expected += 1
+      expect tapers.any(taper => continues(taper, band) and taper.class == band.class)
+    }
+
+    expect tapers.size == expected
+  })
+}
+
+fn continues(before: Band, after: Band) -> Bool {
+  (before.top.right, before.top.end, before.bottom.end)
+    == (after.top.left, after.top.start, after.bottom.start)
+}
+
+// Returns the marking between two lanes of a section or of a ramp, if `right` is next to `left`.
+fn marking_between(section: Stretch, ramps: [List<Text>], left: Text, right: Text) -> Text? {
+  for i, marking in section.markings {
+    if section.lanes[i] == left and section.lanes[i + 1] == right { return marking }
+  }
+
+  for lanes in ramps {
+    if lanes.find(left) is some(i) and lanes.get(i + 1) == right { return ":" }
+  }
+
+  none
+}
+
+// Returns the class of the line between two wires, if they run side by side with no fork between.
+fn line_between(sketch: Sketch, at: Int, left: Wire, right: Wire) -> Text? {
+  entrances = sketch.links(at, :entrance).map(link => link.from)
+  exits = sketch.links(at, :exit).map(link => link.to)
+  ends = [
+    try marking_between(sketch.sections[at], entrances, left.from, right.from),
+    try marking_between(sketch.sections[at + 1], exits, left.to, right.to),
+  ]
+  wires = sketch.wires(at)
+  is_forked =
+    wires.has(Wire { ..left, to: right.to }) or wires.has(Wire { ..left, from: right.from })
+  if left.level != right.level or is_forked or ends.has("||") { return none }
+  if ends.has("|") { "solid" } else { "dashed" }
+}
+
+test "a line goes on through a joint, and is solid if it's solid at either end" (seed: u64) {
+  for_each_joint(seed, (sketch, drawing, at) => {
+    var expected = Set<(Sweep, Text, Int)>()
+    for left in sketch.wires(at) {
+      for right in sketch.wires(at) {
+        class = line_between(sketch, at, left, right) else continue
+        course = drawing.course(sketch, at, left)
+        _ = expected.add((course.bottom, class, course.layer))
+      }
+    }
+
+    lines = drawing.lines.filter(line => line.sweep.spans(drawing.joint(at)))
+    expect Set.of(lines.map(line => (line.sweep, line.class, line.layer))) == expected
+  })
+}
+
+// `drop` is how far down the page it ends, from where it starts.
+data Feed { from: Int, to: Int, drop: Int, is_through: Bool }
+
+test "no other offset bends fewer through lanes, and ties go as NOTES.md says" (seed: u64) {
+  for_each_joint(seed, (sketch, drawing, at) => {
+    chains = models.unbroken_chains(plan.parse(sketch.text()).road)
+    feeds = sketch.links(at, :feed).flat_map(link => link.wires()).map(wire => {
+      (from, to) = (sketch.sections[at].index(wire.from), sketch.sections[at + 1].index(wire.to))
+      top = drawing.course(sketch, at, wire).top
+      is_through = chains.any(chain => chain[at] == from and chain[at + 1] == to)
+      Feed { from, to, drop: top.end - top.start, is_through }
+    })
+
+    // Sliding the rest of the road up by a feed's drop would straighten that feed.
+    best = feeds.min_by(straight => {
+      bent = feeds.filter(feed => feed.drop != straight.drop)
+      (bent.count(feed => feed.is_through), bent.size, straight.from, straight.to)
+    })
+
+    expect best?.drop == 0
+  })
+}
