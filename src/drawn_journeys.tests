@@ -1,0 +1,175 @@
+// Follows each journey across the SVG, from its number to its arrowhead.
+import ./drawings { Drawing, Element, Rect, Sweep }
+import ./models
+import ./plan
+import ./routing { Leg }
+import ./samples
+import ./sketches { End, Errand, LinkKind, Sketch }
+
+data Piece { sweep: Sweep, layer: Int, colour: Text }
+data Trace { number: Int, colour: Text, pieces: List<Piece> }
+
+// The legend has marks too, but it's below the road.
+fn is_on_road(drawing: Drawing, y: Int) -> Bool { y < drawing.columns[0].bottom }
+
+// Every piece of a journey's line has to be reached from one number, with no gap on the way.
+fn traces(drawing: Drawing) -> List<Trace> {
+  var loose = drawing.all("path", "journey").flat_map(path => {
+    path.sweeps().map(sweep => Piece { sweep, layer: path.layer, colour: path.get("stroke") })
+  })
+
+  var found = List<Trace>()
+  for i, badge in drawing.elements {
+    if badge.tag != "circle" or not is_on_road(drawing, badge.number("cy")) { continue }
+    colour = badge.get("fill")
+    var pieces = List<Piece>(), reached = (badge.number("cx"), badge.number("cy"))
+    while loose.find_where(
+      each => each.colour == colour and (each.sweep.left, each.sweep.start) == reached
+    ) is some(next) {
+      piece = loose.remove(next)
+      expect piece.sweep.left < piece.sweep.right
+      reached = (piece.sweep.right, piece.sweep.end)
+      pieces.push(piece)
+    }
+
+    expect marks(drawing, "mark", colour).has((reached.0 - 2, reached.1))
+    found.push(Trace { number: drawings.to_number(drawing.elements[i + 1].text), colour, pieces })
+  }
+
+  expect loose.is_empty()
+  found
+}
+
+// Returns where each arrowhead or diamond of one colour is, by the middle of its upright line.
+fn marks(drawing: Drawing, class: Str, colour: Str) -> List<(Int, Int)> {
+  drawing.all("polygon", class).filter(each => each.get("fill") == colour).map(polygon => {
+    corners = polygon.get("points").words().map(corner => {
+      [x, y] = corner.split(',').map(word => drawings.to_number(word)) else panic("not a point")
+      (x, y)
+    })
+
+    top = corners.min_by(corner => corner.1) else panic("a mark has corners")
+    bottom = corners.max_by(corner => corner.1) else panic("a mark has corners")
+    (top.0, (top.1 + bottom.1) / 2)
+  })
+}
+
+fn holding(rects: [Rect], y: Int) -> Int {
+  rects.find_where(rect => rect.top < y < rect.bottom) else panic("a journey is off the pavement")
+}
+
+// Returns the lanes by which a trace enters and leaves section `at`, if it drives through it.
+fn leg_in(drawing: Drawing, trace: Trace, at: Int) -> Leg? {
+  first = try trace.pieces.first_where(piece => piece.sweep.left == drawing.columns[at].left)
+  last = try trace.pieces.first_where(piece => piece.sweep.right == drawing.columns[at].right)
+  lanes = drawing.lanes(at).map(band => band.rect())
+  Leg { enter: holding(lanes, first.sweep.start), leave: holding(lanes, last.sweep.end) }
+}
+
+// Returns the lanes of the ramp that `end` names, if it names one.
+fn ramp_lanes(sketch: Sketch, drawing: Drawing, end: End, kind: LinkKind) -> List<Rect>? {
+  :ramp(name) = end else return none
+  section = sketch.locate(end, kind).0
+  at = if kind is :entrance { section - 1 } else { section }
+  link = sketch.links(at, kind).first_where(each => each.name == name) else panic("it's listed")
+  if kind is :entrance {
+    link.from.map(lane => drawing.leading_in(at)[sketches.index_in(sketch.leading_in(at), lane)])
+  } else {
+    link.to.map(lane => drawing.leading_out(at)[sketches.index_in(sketch.leading_out(at), lane)])
+  }
+}
+
+fn is_inside(lanes: [Rect], x: Int, y: Int) -> Bool {
+  lanes.any(lane => lane.left < x < lane.right and lane.top < y < lane.bottom)
+}
+
+fn expect_ends(sketch: Sketch, drawing: Drawing, errand: Errand, trace: Trace) {
+  first = trace.pieces[0].sweep
+  match ramp_lanes(sketch, drawing, errand.from, :entrance) {
+    some(lanes) => expect is_inside(lanes, first.left, first.start)
+    none => expect first.right == drawing.columns[0].left
+  }
+
+  last = trace.pieces[trace.pieces.size - 1].sweep
+  match ramp_lanes(sketch, drawing, errand.to, :exit) {
+    some(lanes) => expect is_inside(lanes, last.right, last.end)
+    none => expect last.right == drawing.columns[sketch.joints.size].right
+  }
+}
+
+test "each journey that has a way is drawn along the best one, between its ends" (seed: u64) {
+  for sketch in samples.batch(seed) {
+    drawing = drawings.of(sketch)
+    road = plan.parse(sketch.text()).road
+    var remaining = traces(drawing)
+    for index, errand in sketch.journeys() {
+      trip = models.trip_of(sketch, errand)
+      legs = models.chosen_way(road, trip) else continue
+      trace = remaining.remove(0)
+      expect trace.number == index + 1
+      expect_ends(sketch, drawing, errand, trace)
+      for at in 0..sketch.sections.size {
+        expect leg_in(drawing, trace, at) == legs.get(at - trip.first)
+      }
+    }
+
+    expect remaining.is_empty()
+  }
+}
+
+// If the two have different spans, the line is a straight one.
+fn touches(piece: Sweep, line: Sweep) -> Bool {
+  piece.left < line.right
+    and line.left < piece.right
+    and (piece.start - line.start) * (piece.end - line.end) <= 0
+}
+
+// This looks at the picture alone, and not at the plan or the way that was found.
+test "a journey keeps to the pavement, and only crosses dashed lines, at a diamond" (seed: u64) {
+  for sketch in samples.batch(seed) {
+    drawing = drawings.of(sketch)
+    var diamonds = 0
+    for trace in traces(drawing) {
+      for piece in trace.pieces.filter(each => each.sweep.right > drawing.columns[0].left) {
+        Sweep { left, right, start, end } = piece.sweep
+        crossed = drawing.lines.filter(
+          line => line.layer == piece.layer and touches(piece.sweep, line.sweep)
+        )
+        if crossed.is_empty() {
+          expect drawing.bands.any(band => {
+            band.layer == piece.layer
+              and band.top.left <= left
+              and right <= band.top.right
+              and band.top.start < start < band.bottom.start
+              and band.top.end < end < band.bottom.end
+          })
+        } else {
+          expect crossed.map(line => line.class) == ["dashed"] and (start - end).abs() == 48
+          expect drawing.columns.any(column => column.left < left and right < column.right)
+          expect marks(drawing, "mark change", trace.colour)
+            .has(((left + right) / 2, (start + end) / 2))
+          diamonds += 1
+        }
+      }
+    }
+
+    expect drawing.all("polygon", "mark change").size == diamonds + 1  // The key has one too.
+  }
+}
+
+test "the legend gives each journey's number, colour, ends and lane changes" (seed: u64) {
+  sketch = samples.random_sketch(seed)
+  drawing = drawings.of(sketch)
+  road = plan.parse(sketch.text()).road
+  badges = drawing.all("circle", "mark").filter(each => not is_on_road(drawing, each.number("cy")))
+  expect badges.size == sketch.journeys().size
+  for index, errand in sketch.journeys() {
+    row: List<Element> = drawing.elements.filter(each => each.order > badges[index].order)
+    way = models.chosen_way(road, models.trip_of(sketch, errand))
+    expect row[..3].map(each => each.text)
+      == ["{index + 1}", "{errand.label()}: ", models.summary(way)]
+    expect row[1].number("y") == badges[index].number("cy") + 4
+  }
+
+  for trace in traces(drawing) { expect trace.colour == badges[trace.number - 1].get("fill") }
+}
