@@ -1,3 +1,4 @@
+import ./drawings
 import ./plan
 import ./samples
 
@@ -79,4 +80,45 @@ test "the legend lists every journey, even an impossible one" {
 test "any road can be drawn, with a label for each lane" (seed: u64) {
   lanes = samples.random_road(seed).sections.sum(section => section.lanes.size)
   expect drawn(samples.random_plan(seed)).count("<text class='lane'") == lanes
+}
+
+test "nothing is cut off by the edge of the page, or hidden by the paper" (seed: u64) {
+  drawing = drawings.of(samples.random_sketch(seed), 1200)
+  svg = drawing.elements[0]
+  expect svg.get("viewBox") == "0 0 {svg.number("width")} {svg.number("height")}"
+  expect drawing.elements[1].tag == "title" and drawing.elements[2].is_a("rect", "paper")
+
+  var points = List<(Int, Int)>()
+  for each in drawing.elements[3..] {
+    match each.tag[..] {
+      "rect" => points.extend([
+        (each.rect().left, each.rect().top),
+        (each.rect().right, each.rect().bottom),
+      ])
+      "text" => points.push((each.number("x"), each.number("y")))
+      "circle" => points.push((each.number("cx"), each.number("cy")))
+      else => {}
+    }
+  }
+
+  for band in drawing.bands {
+    points.extend([(band.top.left, band.top.start), (band.bottom.right, band.bottom.end)])
+  }
+
+  expect points.all(((x, y)) => 0 < x < svg.number("width") and 0 < y < svg.number("height"))
+}
+
+test "the key shows each meaning beside the class that's drawn for it" {
+  elements = drawings.of(samples.random_sketch(0)).elements
+  (class, meaning) = each(
+    ("continuing", "Lane continues to the end"),
+    ("one_change", "+1: one lane change to stay on"),
+    ("several_changes", "+2 or more lane changes to stay on"),
+    ("stranded", "No permitted way to the end"),
+    ("solid", "Solid line, never crossed"),
+    ("mark change", "A journey changes lanes"),
+    ("weave", "Short section where traffic must cross"),
+  )
+  at = elements.find_where(element => element.text == meaning) else panic("it's in the key")
+  expect elements[at - 1].get("class") == class
 }
