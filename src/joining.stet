@@ -1,5 +1,10 @@
 // Reads the connections that are listed between two sections, and builds their joint.
-import ./road { Clash, Connection, Joint, Level, Ramp, RampKind, Section, Side }
+part listing, proofs/joining
+
+import ./road {
+  Clash, Connection, Joint, Level, Ramp, RampKind, Section, Side, all_connections, has_no_clash,
+}
+import ./routing { is_fed }
 import ./statement { Mistake, Statement }
 
 // A connection as it's written. Its lanes are still names, since the next section isn't known yet.
@@ -48,6 +53,11 @@ fn bridge_level(word: Str) -> Level? {
 }
 
 pub fn find_lane(section: Section, name: Str, line_number: Int) -> Int {
+  claim succeeds == (lane_index(section, name) >= 0)
+  claim if succeeds {
+    result == lane_index(section, name) and section.lanes[result] == name
+  }
+
   section.lanes.find_where(lane => lane == name)
     else fail Mistake { line_number, message: "section \"{section.name}\" has no lane {name}" }
 }
@@ -62,6 +72,11 @@ fn Listed.description(self) -> Text {
 // Returns the place of the left lane of `ramp`, which is `all[at]`. Ramps of one kind on one side
 // are listed from left to right, and an empty place parts each from its neighbour.
 fn first_place(all: [Listed], at: Int, ramp: ListedRamp, before: Section, after: Section) -> Int {
+  require 0 <= at < all.size
+  spec left_lane = on_ramp(ramp.side, Strand { at, lane: 0 })
+  claim result
+    == place(all, left_lane, ramp.kind, if ramp.kind is :entrance { before } else { after })
+
   beside = if ramp.kind is :entrance { before } else { after }
   match ramp.side {
     :left => -all[at..].sum(other => room_beside(ramp, other))
@@ -75,6 +90,13 @@ fn room_beside(ramp: ListedRamp, listed: Listed) -> Int {
 }
 
 fn connections_of(all: [Listed], at: Int, before: Section, after: Section) -> List<Connection> {
+  require 0 <= at < all.size
+  spec listing = Listing { before, all, after }
+  claim if succeeds { listing.is_line(at, result) }
+  claim if fails {
+    any lane in 0..lane_count(all[at]) { not listing.is_known(Strand { at, lane }) }
+  }
+
   level = all[at].level
   line_number = all[at].line_number
   match all[at].kind {
@@ -105,11 +127,58 @@ fn connections_of(all: [Listed], at: Int, before: Section, after: Section) -> Li
 
 // Builds the joint from `before` to `after`.
 pub fn join(before: Section, all: [Listed], after: Section) -> Joint {
+  spec listing = Listing { before, all, after }
+
+  // Lines that cross are refused, and sound ones never are.
+  claim if listing.has_crossing() { fails }
+  claim if fails {
+    listing.has_crossing() or listing.has_repeat() or listing.has_unknown_lane()
+  }
+
+  // The feeds and the ramps are all those that were listed, and no others.
+  claim if succeeds {
+    every from: Int, to: Int { is_fed(result, from, to) == listing.has_feed(from, to) }
+  }
+
+  claim if succeeds {
+    every ramp in result.ramps {
+      any listed in all { listing.describes(listed, ramp) }
+    }
+  }
+
+  claim if succeeds {
+    every listed in all {
+      if listed.kind is :ramp(_) {
+        any ramp in result.ramps { listing.describes(listed, ramp) }
+      }
+    }
+  }
+
   var feeds = List<Connection>(), ramps = List<Ramp>(), sources = Map<(Int, Int), Size>()
   for at, listed in all {
+    invariant listing.are_placed(at, all_connections(feeds, ramps))
+    invariant every key, _ in sources { listing.is_taken(Strand { at, lane: 0 }, key.0, key.1) }
+    invariant every from: Int, to: Int {
+      (any feed in feeds { feed.from == from and feed.to == to })
+        == Listing { ..listing, all: all[..at] }.has_feed(from, to)
+    }
+
+    invariant every ramp in ramps {
+      any each in all { listing.describes(each, ramp) }
+    }
+
+    invariant every each in all[..at] {
+      if each.kind is :ramp(_) {
+        any ramp in ramps { listing.describes(each, ramp) }
+      }
+    }
+
     connections = connections_of(all, at, before, after)
-    for connection in connections {
+    for lane, connection in connections {
+      invariant every key, _ in sources { listing.is_taken(Strand { at, lane }, key.0, key.1) }
+
       if sources.has((connection.from, connection.to)) {
+        proof taken_is_repeat(listing, Strand { at, lane })
         fail Mistake {
           line_number: listed.line_number,
           message: "{listed.description()} is listed twice",
@@ -119,13 +188,19 @@ pub fn join(before: Section, all: [Listed], after: Section) -> Joint {
       sources[(connection.from, connection.to)] = at
     }
 
+    spec earlier = all_connections(feeds, ramps)
+    spec added = connections
     match listed.kind {
       :feed(_, _) => feeds.extend(connections)
       :ramp(ramp) =>
         ramps.push(Ramp { name: ramp.name, kind: ramp.kind, side: ramp.side, connections })
     }
+
+    prove if listed.kind is :ramp(_) { listing.describes(listed, ramps[ramps.size - 1]) }
+    proof one_more_line(listing, at, earlier, added, all_connections(feeds, ramps))
   }
 
+  proof clash_is_crossing(listing, all_connections(feeds, ramps))
   Joint(feeds, ramps) catch clash { fail explain(clash, all, sources) }
 }
 
