@@ -16,6 +16,62 @@ pub data Request { line_number: Int, from: Terminus, to: Terminus }
 // A terminus that has been found on the road.
 data Found { label: Text, section: Size, lanes: List<Int>, ramp: Ramp? }
 
+// `ramp` is beside section `at`: an entrance leads into it, and an exit leads out of it.
+pub spec fn is_beside(road: Road, ramp: Ramp, at: Int) -> Bool {
+  joint = if ramp.kind is :entrance { at - 1 } else { at }
+  0 <= joint < road.joints.size and road.joints[joint].ramps.has(ramp)
+}
+
+pub spec fn meets(ramp: Ramp, lane: Int) -> Bool {
+  any each in ramp.connections {
+    lane == if ramp.kind is :entrance { each.to } else { each.from }
+  }
+}
+
+// A terminus stands for these lanes of section `at`. It's a start if `kind` is an entrance.
+pub spec fn stands_for(
+  road: Road,
+  terminus: Terminus,
+  kind: RampKind,
+  at: Int,
+  lanes: [Int],
+  ramp: Ramp?,
+) -> Bool {
+  outermost = if kind is :entrance { 0 } else { road.sections.size - 1 }
+  names = road.sections[outermost].lanes
+  match terminus {
+    :any_lane => at == outermost
+      and ramp is none
+      and every lane: Int { lanes.has(lane) == (0 <= lane < names.size) }
+    :lane(name) => at == outermost
+      and ramp is none
+      and lanes is [lane]
+      and 0 <= lane < names.size
+      and names[lane] == name
+    :ramp(name) => ramp is some(named)
+      and named.name == name
+      and named.kind == kind
+      and is_beside(road, named, at)
+      and every lane: Int { lanes.has(lane) == meets(named, lane) }
+  }
+}
+
+// The road has what a terminus names, at section `at`.
+pub spec fn is_at(road: Road, terminus: Terminus, kind: RampKind, at: Int) -> Bool {
+  outermost = if kind is :entrance { 0 } else { road.sections.size - 1 }
+  joint = if kind is :entrance { at - 1 } else { at }
+  match terminus {
+    :any_lane => at == outermost
+    :lane(name) => at == outermost and any lane in road.sections[at].lanes { lane == name }
+    :ramp(name) => 0 <= joint < road.joints.size
+      and any ramp in road.joints[joint].ramps { ramp.name == name and ramp.kind == kind }
+  }
+}
+
+pub spec fn is_missing(road: Road, terminus: Terminus, kind: RampKind) -> Bool {
+  every at in 0..road.sections.size { not is_at(road, terminus, kind, at) }
+}
+
 // Reads `from start [lane LANE] to end [lane LANE]`, where a ramp's name can replace either part.
 pub fn read_request(edit statement: Statement) -> Request {
   statement.keyword("from")
@@ -47,6 +103,23 @@ pub fn usual_requests(road: Road) -> List<Request> {
 }
 
 pub fn resolve(road: Road, request: Request) -> Journey {
+  claim if succeeds {
+    stands_for(
+      road, request.from, :entrance, result.trip.first, result.trip.start_lanes, result.entrance,
+    ) and stands_for(road, request.to, :exit, result.trip.last, result.trip.end_lanes, result.exit)
+  }
+
+  // It's only refused if an end doesn't exist, or its exit comes before its entrance.
+  claim if fails {
+    is_missing(road, request.from, :entrance)
+      or is_missing(road, request.to, :exit)
+      or any first in 0..road.sections.size {
+        any last in 0..first {
+          is_at(road, request.from, :entrance, first) and is_at(road, request.to, :exit, last)
+        }
+      }
+  }
+
   from = find(road, request.from, :entrance, request.line_number)
   to = find(road, request.to, :exit, request.line_number)
   if from.section > to.section {
@@ -71,6 +144,16 @@ pub fn resolve(road: Road, request: Request) -> Journey {
 
 // Finds where a journey begins if `kind` is an entrance, and otherwise where it ends.
 fn find(road: Road, terminus: Terminus, kind: RampKind, line_number: Int) -> Found {
+  claim if succeeds {
+    stands_for(road, terminus, kind, result.section, result.lanes, result.ramp)
+  }
+
+  claim if succeeds {
+    result.section < road.sections.size and is_at(road, terminus, kind, result.section)
+  }
+
+  claim if fails { is_missing(road, terminus, kind) }
+
   (label, section) = if kind is :entrance { ("Start", 0) } else { ("End", road.joints.size) }
   match terminus {
     :any_lane => Found { label, section, lanes: road.sections[section].all_lanes(), ramp: none }

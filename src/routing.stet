@@ -54,6 +54,15 @@ pub spec fn is_permitted(road: Road, trip: Trip, legs: [Leg]) -> Bool {
     }
 }
 
+// `way` is a permitted one that no other beats, or none if there's no permitted way at all.
+pub spec fn is_best(road: Road, trip: Trip, way: List<Leg>?) -> Bool {
+  (if way is some(legs) { is_permitted(road, trip, legs) }) and every other: List<Leg> {
+    if is_permitted(road, trip, other) {
+      way is some(legs) and total_changes(legs) <= total_changes(other)
+    }
+  }
+}
+
 // Returns the leftmost and rightmost lanes that can be reached from `lane` over dashed lines.
 pub fn reach(section: Section, lane: Int) -> (Int, Int) {
   require 0 <= lane < section.lanes.size

@@ -20,6 +20,12 @@ pub data Route { journey: Journey, legs: List<Leg>? }
 
 // `short` is the greatest length of a weave that counts as short.
 pub fn Study.new(plan: Plan, short: Metres) -> Study {
+  // Each of the plan's journeys is shown, in order, with its own best way on the plan's road.
+  claim result.road == plan.road and result.routes.size == plan.journeys.size
+  claim every i, route in result.routes {
+    route.journey == plan.journeys[i] and routing.is_best(plan.road, route.journey.trip, route.legs)
+  }
+
   road = plan.road
   Study {
     title: plan.title,
@@ -35,6 +41,15 @@ pub fn Study.new(plan: Plan, short: Metres) -> Study {
 }
 
 pub fn Route.summary(self) -> Text {
+  claim match @legs {
+    none => result == "no permitted way"
+    some(legs) => match routing.total_changes(legs) {
+      0 => result == "no lane changes"
+      1 => result == "1 lane change"
+      changes => result == decimal_with_commas(changes) + " lane changes"
+    }
+  }
+
   legs = @legs else return "no permitted way"
   changes = legs.sum(leg => leg.changes())
   if changes == 0 { "no lane changes" } else { changes.with_noun("lane change", "lane changes") }
