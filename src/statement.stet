@@ -23,7 +23,14 @@ fn next_token(edit scanner: scan.Scanner, line_number: Int) -> Token {
   if scanner.eat("|") { return :line(:solid) }
   if scanner.eat(":") { return :line(:dashed) }
   if not scanner.eat("\"") {
-    return :word(printable(scanner.eat_until_one_of(word_endings), line_number))
+    word = printable(scanner.eat_until_one_of(word_endings), line_number)
+
+    // A no-break space doesn't end a word, so it could name a lane that shows no name.
+    if unicode.trim(word).is_empty() {
+      fail Mistake { line_number, message: "a name can't be blank" }
+    }
+
+    return :word(word)
   }
 
   name = scanner.eat_until('"')

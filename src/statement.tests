@@ -37,6 +37,10 @@ test "a name is closed, printable and not blank" {
   expect blank.name() fails Mistake { message: "a name can't be blank", .. }
 }
 
+test "a lane's name can't be blank either" {
+  expect Statement(1, "a : \u{a0}") fails Mistake { message: "a name can't be blank", .. }
+}
+
 test "any line is split or refused" (text: Text) {
   _ = Statement(1, text) catch _ { return }
 }
