@@ -22,19 +22,27 @@ Options is cli.Cli {
 
 type Failure = refused(Text) | cannot_start(Text) | write_failed(Text)
 
-fn read_plan(options: Options) -> Text {
-  if options.file.path() is some(input) and options.out?.path() is some(output) {
-    if io.is_same_file(input, output) {
-      fail Failure.cannot_start("--out would overwrite the plan")
-    }
+fn read_plan(options: Options) -> List<u8> {
+  output = options.out?.path()
+  if options.file.path() is some(input) {
+    if output is some(path) and io.is_same_file(input, path) { fail would_overwrite() }
+    return io.reader(input).read_all()
   }
 
-  io.reader_or_stdin(options.file.path()).read_all().into_text()
-    else fail Failure.refused("the plan isn't UTF-8 text")
+  // Standard input may be the output too, as in `- -o plan < plan`.
+  redirected = io.open_stdin() else return io.stdin().read_all()
+  if output is some(path) and io.stat(path) is some(old_output) {
+    if old_output.is_same_file(redirected.stat()) { fail would_overwrite() }
+  }
+
+  redirected.read_all()
 }
 
+fn would_overwrite() -> Failure { :cannot_start("--out would overwrite the plan") }
+
 fn run(options: Options) {
-  text = read_plan(options) catch io.Error(e) { fail Failure.cannot_start("{e}") }
+  bytes = read_plan(options) catch io.Error(e) { fail Failure.cannot_start("{e}") }
+  text = bytes.into_text() else fail Failure.refused("the plan isn't UTF-8 text")
   parsed = plan.parse(text) catch mistake {
     fail Failure.refused("line {mistake.line_number}: {mistake.message}")
   }

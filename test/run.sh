@@ -26,6 +26,20 @@ END
 expect_exit 0 "$PROGRAM" plan -o saved
 expect_text saved Weir
 
+# Standard input can be a file or a pipe, but not the file that the output would replace.
+expect_exit 0 "$PROGRAM" - -o redirected < plan
+cmp saved redirected
+cat plan | expect_exit 0 "$PROGRAM" - -o redirected
+cmp saved redirected
+cp plan original
+ln -s plan link
+for output in plan link; do
+  expect_exit 2 "$PROGRAM" - -o $output < plan
+  expect_text err 'would overwrite the plan'
+  expect_exit 2 "$PROGRAM" plan -o $output
+  cmp plan original
+done
+
 sed 's/feed a b/feed a b to b a/' plan > crossed
 expect_exit 1 "$PROGRAM" crossed
 expect_text err 'without a bridge'
