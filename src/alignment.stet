@@ -16,11 +16,36 @@ pub proof fn rows_keep_their_order(section: Section, left: Int, right: Int) {
   claim row(section, left) < row(section, right)
 }
 
+// Neighbouring lanes touch, unless there's a divider between them, which takes one row.
+pub proof fn rows_leave_no_gap(section: Section, lane: Int) {
+  require 0 <= lane < section.lines.size
+  claim row(section, lane + 1) - row(section, lane)
+    == if section.lines[lane] is :divider { 2 } else { 1 }
+}
+
 // A feed is straight if the next section's offset is greater by `shift`.
 pub data Wish { shift: Int, is_through: Bool }
 
 // Returns a wish for each feed of joint `at`.
 pub fn wishes(road: Road, prospects: [List<Prospect>], at: Int) -> List<Wish> {
+  require prospects.size == road.sections.size
+  claim result.size == road.joints[at].feeds.size
+
+  // A feed is a through one exactly if a driver can take it and never change lanes.
+  claim if continuity.marks_through_lanes(road, at, prospects[at])
+      and continuity.marks_through_lanes(road, at + 1, prospects[at + 1]) {
+    every i, feed in road.joints[at].feeds {
+      result[i].is_through
+        == (continuity.comes_from_start(road, at, feed.from)
+          and continuity.runs_to_end(road, at + 1, feed.to))
+    }
+  }
+
+  // Its shift is the one that puts both of its ends in the same row.
+  claim every i, feed in road.joints[at].feeds {
+    row(road.sections[at], feed.from) == result[i].shift + row(road.sections[at + 1], feed.to)
+  }
+
   road.joints[at].feeds.map(feed => Wish {
     shift: row(road.sections[at], feed.from) - row(road.sections[at + 1], feed.to),
     is_through: prospects[at][feed.from].is_through and prospects[at + 1][feed.to].is_through,

@@ -13,8 +13,51 @@ pub data Prospect {
   fate: Fate,
 }
 
+// Feeds alone lead from the first section to this lane of section `at`.
+pub spec fn comes_from_start(road: Road, at: Int, lane: Int) -> Bool {
+  decreases at
+
+  if not (0 < at <= road.joints.size) { return true }
+  any feed in road.joints[at - 1].feeds {
+    feed.to == lane and comes_from_start(road, at - 1, feed.from)
+  }
+}
+
+// Feeds alone lead from this lane of section `at` to the last section.
+pub spec fn runs_to_end(road: Road, at: Int, lane: Int) -> Bool {
+  decreases road.joints.size - at
+
+  if not (0 <= at < road.joints.size) { return true }
+  any feed in road.joints[at].feeds { feed.from == lane and runs_to_end(road, at + 1, feed.to) }
+}
+
+pub spec fn marks_through_lanes(road: Road, at: Int, prospects: [Prospect]) -> Bool {
+  0 <= at < road.sections.size
+    and prospects.size == road.sections[at].lanes.size
+    and every lane, prospect in prospects {
+      (prospect.changes == 0) == runs_to_end(road, at, lane)
+        and prospect.is_through
+          == (comes_from_start(road, at, lane) and runs_to_end(road, at, lane))
+    }
+}
+
+proof fn whole_road_runs_to_end(road: Road, trip: Trip, at: Int) {
+  require trip.last == road.joints.size, 0 <= at <= trip.last
+  require every lane in 0..road.sections[trip.last].lanes.size { trip.end_lanes.has(lane) }
+  claim every lane in 0..road.sections[at].lanes.size {
+    routing.needs_no_change(road, trip, at, lane) == runs_to_end(road, at, lane)
+  }
+
+  decreases trip.last - at
+
+  if at < trip.last { whole_road_runs_to_end(road, trip, at + 1) }
+}
+
 // Returns a prospect for each lane of each section.
 pub fn survey(road: Road) -> List<List<Prospect>> {
+  claim result.size == road.sections.size
+  claim every at, lanes in result { marks_through_lanes(road, at, lanes) }
+
   last = road.joints.size
   whole_road = Trip {
     first: 0,
@@ -25,6 +68,15 @@ pub fn survey(road: Road) -> List<List<Prospect>> {
 
   var prospects = List<List<Prospect>>()
   for at, choices in routing.best_choices(road, whole_road) {
+    invariant prospects.size == at
+      and every done in 0..at { marks_through_lanes(road, done, prospects[done]) }
+
+    proof whole_road_runs_to_end(road, whole_road, at)
+    prove choices.entering.size == road.sections[at].lanes.size
+    prove every lane, choice in choices.entering {
+      (choice?.changes == 0) == runs_to_end(road, at, lane)
+    }
+
     lanes = List.filled_by(choices.entering.size, lane => {
       changes = choices.entering[lane]?.changes
       is_from_start =
@@ -33,6 +85,7 @@ pub fn survey(road: Road) -> List<List<Prospect>> {
       Prospect { changes, is_through: is_from_start and changes == 0, fate }
     })
 
+    prove marks_through_lanes(road, at, lanes)
     prospects.push(lanes)
   }
 

@@ -63,6 +63,16 @@ pub spec fn is_best(road: Road, trip: Trip, way: List<Leg>?) -> Bool {
   }
 }
 
+// From this lane of section `at`, feeds alone lead to the trip's end.
+pub spec fn needs_no_change(road: Road, trip: Trip, at: Int, lane: Int) -> Bool {
+  decreases road.joints.size - at
+
+  if at >= trip.last or not (0 <= at < road.joints.size) { return trip.end_lanes.has(lane) }
+  any feed in road.joints[at].feeds {
+    feed.from == lane and needs_no_change(road, trip, at + 1, feed.to)
+  }
+}
+
 // Returns the leftmost and rightmost lanes that can be reached from `lane` over dashed lines.
 pub fn reach(section: Section, lane: Int) -> (Int, Int) {
   require 0 <= lane < section.lanes.size
@@ -122,6 +132,9 @@ fn choose_on_arriving(trip: Trip, leave: Int) -> Choice? {
 pub fn best_choices(road: Road, trip: Trip) -> List<Choices> {
   require trip.last < road.sections.size
   claim is_solved(road, trip, result, 0)
+  claim every step in 0..result.size { shows_free_lanes(road, trip, result, step) } by {
+    zero_is_no_change(road, trip, result, step)
+  }
 
   count = trip.last - trip.first + 1
   var all = List.filled(count, Choices { entering: [], leaving: [] })

@@ -26,6 +26,9 @@ pub fn Study.new(plan: Plan, short: Metres) -> Study {
     route.journey == plan.journeys[i] and routing.is_best(plan.road, route.journey.trip, route.legs)
   }
 
+  claim result.prospects.size == plan.road.sections.size
+  claim every at, lanes in result.prospects { continuity.marks_through_lanes(plan.road, at, lanes) }
+
   road = plan.road
   Study {
     title: plan.title,

@@ -94,3 +94,36 @@ proof fn no_way_beats(road: Road, trip: Trip, all: [Choices], legs: [Leg], step:
   // were weighed on entering.
   prove is_at_most(all[step].leaving[leg.leave], total_changes(legs[step + 1..]))
 }
+
+spec fn shows_free_lanes(road: Road, trip: Trip, all: [Choices], step: Int) -> Bool {
+  0 <= step < all.size and every lane in 0..all[step].entering.size {
+    (needed(all[step].entering, lane) == 0) == needs_no_change(road, trip, trip.first + step, lane)
+      and (needed(all[step].entering, lane) else 0) >= 0
+  }
+}
+
+// No count is negative, so a count of 0 means no change in this section, and none after it.
+proof fn zero_is_no_change(road: Road, trip: Trip, all: [Choices], step: Int) {
+  require is_solved(road, trip, all, 0), 0 <= step < all.size
+  claim shows_free_lanes(road, trip, all, step)
+  decreases all.size - step
+
+  at = trip.first + step
+  leaving = all[step].leaving
+  prove crosses_best(road.sections[at], all[step])
+  if step + 1 < all.size {
+    zero_is_no_change(road, trip, all, step + 1)
+    prove crosses_best(road.sections[at + 1], all[step + 1])
+    prove leaves_best(road.joints[at], leaving, all[step + 1].entering)
+  }
+
+  prove every lane in 0..leaving.size { (needed(leaving, lane) else 0) >= 0 }
+  prove every lane in 0..leaving.size {
+    (needed(leaving, lane) == 0) == needs_no_change(road, trip, at, lane)
+  }
+
+  prove every lane in 0..leaving.size {
+    crosses_only_dashes(road.sections[at], lane, lane)
+      and (needed(all[step].entering, lane) == 0) == (needed(leaving, lane) == 0)
+  }
+}
