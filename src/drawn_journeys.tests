@@ -4,7 +4,7 @@ import ./models
 import ./plan
 import ./routing { Leg }
 import ./samples
-import ./sketches { End, Errand, LinkKind, Sketch }
+import ./sketches { End, Errand, LinkKind, Sketch, Stretch }
 
 data Piece { sweep: Sweep, layer: Int, colour: Text }
 data Trace { number: Int, colour: Text, pieces: List<Piece> }
@@ -172,4 +172,16 @@ test "the legend gives each journey's number, colour, ends and lane changes" (se
   }
 
   for trace in traces(drawing) { expect trace.colour == badges[trace.number - 1].get("fill") }
+}
+
+test "a hundred journeys in one lane all stay inside it" {
+  section = Stretch { name: "S", length: 1, lanes: ["a", "b", "c"], markings: ["|", "|"] }
+  errands = List.filled(100, Errand { from: :lane("b"), to: :highway })
+  drawing = drawings.of(Sketch { sections: [section], joints: [], errands })
+  lane = drawing.lanes(0)[1].rect()
+  sweeps = drawing.all("path", "journey").flat_map(path => path.sweeps())
+  expect sweeps.size == 200
+  expect sweeps.all(
+    sweep => sweep.start == sweep.end and lane.top + 4 < sweep.end < lane.bottom - 4
+  )
 }

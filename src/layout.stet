@@ -32,6 +32,7 @@ pub type Layout {
   pub readonly sections: List<Span>,
   pub readonly bottom: Int,
 }
+  claim every track in @tracks { track.index < @track_count }
 
 pub fn Layout.new(study: Study) -> Layout {
   road = study.road
@@ -62,6 +63,14 @@ pub fn Layout.y(self, at: Int, place: Int) -> Int {
   headings_height + (row_of(@road, @offsets, at, place) - @top_row) * lane_width + half_lane
 }
 
+// On the page, lanes and ramps go down in the driver's left-to-right order, and never overlap.
+pub proof fn lanes_keep_their_order(page: Layout, at: Int, left: Int, right: Int) {
+  require left < right
+  claim if page.y(at, left) returns above and page.y(at, right) returns below {
+    above + lane_width <= below
+  }
+}
+
 pub fn Layout.joint(self, at: Int) -> Span {
   Span { left: @sections[at].right, right: @sections[at + 1].left }
 }
@@ -78,6 +87,9 @@ pub fn Layout.tail(self, at: Int, kind: RampKind) -> Span {
 // Returns how far below the middle of its lanes a route is drawn. However many tracks there are,
 // they stay inside the lane and clear of its label.
 pub fn Layout.track_offset(self, route: Int) -> Int {
+  // A journey's line is 3 pixels wide and a solid line is 4, so they don't even touch.
+  claim result.abs() + 4 <= half_lane
+
   gaps = @track_count - 1
   if gaps == 0 { return 3 }
   spread = min(6 * gaps, 24)
