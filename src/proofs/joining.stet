@@ -67,12 +67,6 @@ proof fn one_more_line(
   require listing.are_placed(at, earlier), listing.is_line(at, added)
   require every each: Connection { now.has(each) == (earlier.has(each) or added.has(each)) }
   claim listing.are_placed(at + 1, now)
-
-  prove every strand: Strand {
-    if listing.has(strand) and strand.at == at {
-      listing.is_placed(strand, added[strand.lane]) and now.has(added[strand.lane])
-    }
-  }
 }
 
 proof fn clash_is_crossing(listing: Listing, connections: [Connection]) {
@@ -103,16 +97,4 @@ spec fn Listing.is_taken(self, next: Strand, from: Int, to: Int) -> Bool {
 proof fn taken_is_repeat(listing: Listing, next: Strand) {
   require listing.is_known(next), listing.is_taken(next, listing.from(next), listing.to(next))
   claim listing.has_repeat()
-
-  prove every strand: Strand {
-    if listing.is_known(strand)
-        and comes_before(strand, next)
-        and listing.from(strand) == listing.from(next)
-        and listing.to(strand) == listing.to(next) {
-      listing.repeats(strand, next)
-    }
-  } by {
-    places_keep_order(listing, strand, next)
-    places_keep_order(listing, next, strand)
-  }
 }

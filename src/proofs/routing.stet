@@ -78,8 +78,6 @@ proof fn no_way_beats(road: Road, trip: Trip, all: [Choices], legs: [Leg], step:
   decreases legs.size - step
 
   leg = legs[step]
-  section = road.sections[trip.first + step]
-  prove crosses_best(section, all[step])
   if step + 1 < legs.size {
     no_way_beats(road, trip, all, legs, step + 1)
     prove is_best_on_leaving(
@@ -108,22 +106,5 @@ proof fn zero_is_no_change(road: Road, trip: Trip, all: [Choices], step: Int) {
   claim shows_free_lanes(road, trip, all, step)
   decreases all.size - step
 
-  at = trip.first + step
-  leaving = all[step].leaving
-  prove crosses_best(road.sections[at], all[step])
-  if step + 1 < all.size {
-    zero_is_no_change(road, trip, all, step + 1)
-    prove crosses_best(road.sections[at + 1], all[step + 1])
-    prove leaves_best(road.joints[at], leaving, all[step + 1].entering)
-  }
-
-  prove every lane in 0..leaving.size { (needed(leaving, lane) else 0) >= 0 }
-  prove every lane in 0..leaving.size {
-    (needed(leaving, lane) == 0) == needs_no_change(road, trip, at, lane)
-  }
-
-  prove every lane in 0..leaving.size {
-    crosses_only_dashes(road.sections[at], lane, lane)
-      and (needed(all[step].entering, lane) == 0) == (needed(leaving, lane) == 0)
-  }
+  if step + 1 < all.size { zero_is_no_change(road, trip, all, step + 1) }
 }
