@@ -22,6 +22,15 @@ fn expect_line_up(rects: [Rect], names: [Text], section: Stretch, column: Rect) 
   }
 }
 
+// A ramp has a dashed line between each two of its lanes, and none along its edges.
+fn expect_dashes_between(drawing: Drawing, lanes: [Rect]) {
+  (top, bottom) = (lanes[0].top, lanes[lanes.size - 1].bottom)
+  lines =
+    drawing.lines.filter(line => line.sweep.spans(lanes[0]) and top <= line.sweep.start <= bottom)
+  expect lines.map(line => line.sweep.start) == lanes[1..].map(lane => lane.top)
+  expect lines.all(line => line.class == "dashed" and line.layer == 0)
+}
+
 test "ramps lie on their own sides, in order, each beside its sign" (seed: u64) {
   for_each_joint(seed, (sketch, drawing, at) => {
     (ins, outs) = (drawing.leading_in(at), drawing.leading_out(at))
@@ -34,6 +43,7 @@ test "ramps lie on their own sides, in order, each beside its sign" (seed: u64) 
         link.to.map(name => outs[sketches.index_in(sketch.leading_out(at), name)])
       }
 
+      expect_dashes_between(drawing, lanes)
       found = drawing.elements.find_where(
         each => each.group == link.kind.name and each.text == link.name
       ) else panic("a ramp has a sign")

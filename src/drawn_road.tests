@@ -76,6 +76,17 @@ test "the lines between a section's lanes are those that were written" (seed: u6
   }
 }
 
+test "all pavement has an edge line on both sides, under the surfaces of its level" (seed: u64) {
+  drawing = drawings.of(samples.random_sketch(seed))
+  edges = drawing.all("path", "edge")
+  for band in drawing.bands {
+    edge = edges[band.layer]
+    expect edge.order < band.order
+      and edge.sweeps().has(band.top)
+      and edge.sweeps().has(band.bottom)
+  }
+}
+
 // Returns what the style sheet gives a class for one property.
 fn styled(drawing: Drawing, class: Str, property: Str) -> Text? {
   (_, rest) = drawing.style.cut_text(" .{class} \{")

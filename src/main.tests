@@ -45,7 +45,17 @@ test "--short sets the longest weave that counts" with scenarios {
   with_tool(() => {
     expect run_command("small --report").stdout.contains("400 m weave")
     expect not run_command("small --report --short 399").stdout.contains("400 m weave")
+    expect run_command("small --short 400").stdout.contains("400 m weave")
+    expect not run_command("small --short 399").stdout.contains("400 m weave")
     expect run_command("small --short 0").exit_code == 2
+  })
+}
+
+test "without --short, a weave counts up to 600 m" with scenarios {
+  (length, is_short) = each((600, true), (601, false))
+  with_tool(() => {
+    write_file("longer", small_plan.replace("400m", "{length}m"))
+    expect run_command("longer").stdout.contains("{length} m weave") == is_short
   })
 }
 

@@ -16,6 +16,7 @@ fn joint_lines(before: Str, connections: Str, after: Str) -> List<Bool> {
 test joint_lines {
   "a : b", "feed a b", "a : b"                      => [false]
   "a : b", "feed a b", "a | b"                      => [true]
+  "a | b", "feed a b", "a : b"                      => [true]
   "a : b", "feed a b", "a || b"                     => []
   "a | b", "feed a b a to a b b", "a | b"           => []
   "a | b", "feed a b b to a b a", "a | b"           => []

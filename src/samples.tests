@@ -15,7 +15,7 @@ pub fn random_sketch(seed: u64) -> Sketch {
   var sketch = Sketch { sections: [random_section(edit rng, 0)], joints: [] }
   for at in 0..rng.below(5) {
     sketch.sections.push(random_section(edit rng, at + 1))
-    sketch.joints.push([random_feed(edit rng, sketch, at, 1, 0)])
+    sketch.joints.push([first_feed(edit rng, sketch, at)])
     for _ in 0..rng.below(16) {
       link = random_link(edit rng, sketch, at)
       sketch.joints[at].push(link)
@@ -73,6 +73,16 @@ pub fn random_link(edit rng: random.Rng, sketch: Sketch, at: Int) -> Link {
   // Entrances and exits are numbered separately, so many an exit has an entrance's name.
   name = "R{sketch.ends(kind).count(end => end is :ramp(_))}"
   sketches.ramp(kind, side, name, pick(edit rng, sketch.sections[section].lanes, count), level)
+}
+
+// One time in three, it takes several lanes on side by side, as most real roads do.
+fn first_feed(edit rng: random.Rng, sketch: Sketch, at: Int) -> Link {
+  before = sketch.sections[at].lanes
+  after = sketch.sections[at + 1].lanes
+  count = if rng.below(3) == 0 { min(before.size, after.size) } else { 1 }
+  from = rng.between(0, before.size - count)
+  to = rng.between(0, after.size - count)
+  Link { kind: :feed, from: before[from..from + count], to: after[to..to + count] }
 }
 
 fn random_feed(edit rng: random.Rng, sketch: Sketch, at: Int, count: Int, level: Int) -> Link {
