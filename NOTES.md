@@ -16,16 +16,16 @@
 ## Other rules
 - Following a feed is never a lane change, even at a fork or a merge. Lanes are only changed within a section.
 - A through lane is one that a driver can use from the first section to the last with no lane change.
-- Of equally good ways, a journey starts in the leftmost lane, takes the left branch of a fork, and changes as few lanes in each section as it can, so a change shows in the last section that allows it.
+- Of equally good ways, a journey starts in the leftmost lane, takes the left branch of a fork, and changes as few lanes in each section as it can, so a change shows in the last section that allows it. Of two lanes that are as near, it takes the left one.
 - A journey with no permitted way is a finding and not a mistake. It's listed but not drawn, and the exit code is 0.
 - If two offsets bend as many through lanes, the one that bends fewer lanes of any kind wins, and then the one that keeps the leftmost feed straight.
-- An entrance and an exit on the same side, between the same two sections, usually cross, and then one needs a bridge.
+- An entrance and an exit on the same side, between the same two sections, always cross, so one needs a bridge.
 - Two bridges on the same level can't cross each other.
 - A weave can span several sections, and its length is their sum. There's none if solid lines make one of the two crossing movements impossible, or if a bridge lets them stay apart.
 - Every section after the first needs a feed, and no connection can come before the first section or after the last.
 - A connection can't be listed twice. Names are unique among a section's lanes, among the entrances and among the exits, and no lane is called `to` or `bridge`.
 - A length is a whole number of metres up to a billion, and a bridge's level is at most 255.
 - A name can't be blank, or hold a double quote or a control character.
-- The line between two lanes that run side by side from one section to the next is drawn solid if it's solid in either.
+- The line between two lanes that run side by side from one section to the next is drawn solid if it's solid in either. There's no line if a strip of land parts them in either, or if a feed on their level leads from one to the other.
 - A section's width grows with the square root of its length, and with what has to be written in it.
-- The output never replaces the plan, and a refused plan leaves an earlier output alone.
+- The output never replaces the plan, whether that's named or comes by `< FILE`. A pipe hides where the plan came from, so that can't be checked. A refused plan leaves an earlier output alone.
