@@ -41,6 +41,38 @@ test "cutting across to an exit on the other side is a weave" {
   expect kinds(enters, "a : b : c", `exit left "Out" from a`) == ["two-sided weave"]
 }
 
+fn summaries(text: Str) -> List<Text> {
+  find_weaves(plan.parse(text).road, 600).map(weave => weave.summary())
+}
+
+test "traffic from two entrances can weave where the highway's own can't get at it" {
+  expect summaries("""
+    section "A" 900m a : b
+    feed a b
+    entrance right "P" to x
+    entrance right "Q" to y
+    section "B" 200m a : b || x : y
+    feed a b x
+    exit right "Out" from y
+    section "C" 900m a : b : x
+    """)
+    == ["Q → Out: 200 m weave"]
+}
+
+test "traffic for two exits can weave though none of it stays on" {
+  expect summaries("""
+    section "A" 900m a : b : x
+    feed a b x
+    entrance right "In" to y
+    section "B" 200m a : b || x : y
+    feed a b
+    exit right "P" from x
+    exit right "Q" from y
+    section "C" 900m a : b
+    """)
+    == ["In → Q: 200 m weave"]
+}
+
 // Many random roads have no weave, so each run tries a batch of them.
 test "the weaves are those where every pair of permitted ways meets" (seed: u64) {
   for extra in 0..u64(20) {
