@@ -1,5 +1,5 @@
 // Slow, plain searches that say what should be found on a road, for the tests of other modules.
-import ./road { Road }
+import ./road { Joint, Road }
 import ./routing { Leg, Trip }
 import ./sketches { Errand, Sketch }
 
@@ -108,6 +108,33 @@ fn meet(one: [Leg], other: [Leg]) -> Bool {
   }
 
   false
+}
+
+// Lists the lanes that the highway feeds across a joint, and then those that each entrance feeds.
+fn sources(joint: Joint) -> List<List<Int>> {
+  ramps = joint.ramps.filter(ramp => ramp.kind is :entrance).map(ramp => ramp.connections)
+  (List.filled(1, joint.feeds) + ramps).map(all => all.map(each => each.to))
+}
+
+// Lists the lanes that feed the highway across a joint, and then those that feed each exit.
+fn destinations(joint: Joint) -> List<List<Int>> {
+  ramps = joint.ramps.filter(ramp => ramp.kind is :exit).map(ramp => ramp.connections)
+  (List.filled(1, joint.feeds) + ramps).map(all => all.map(each => each.from))
+}
+
+// Two drivers who come into a stretch by different roads, and leave by different ones, must meet.
+// This doesn't ask which of those roads are ramps.
+pub fn has_forced_meeting(road: Road, first: Size, last: Size) -> Bool {
+  var movements = List<(Int, Int, List<List<Leg>>)>()
+  for from, starts in sources(road.joints[first - 1]) {
+    for to, ends in destinations(road.joints[last]) {
+      movements.push((from, to, ways(road, first, last, starts, ends)))
+    }
+  }
+
+  movements.any(one => {
+    movements.any(other => one.0 < other.0 and one.1 != other.1 and all_meet(one.2, other.2))
+  })
 }
 
 pub data PlainWeave { first: Int, last: Int, label: Text }

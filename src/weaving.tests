@@ -82,3 +82,16 @@ test "the weaves are those where every pair of permitted ways meets" (seed: u64)
     expect found == models.weaves(road, 800).map(weave => (weave.first, weave.last, weave.label))
   }
 }
+
+test "a stretch has a weave exactly if some two streams of traffic can't keep apart" (seed: u64) {
+  for extra in 0..u64(20) {
+    road = samples.random_road(seed +% extra)
+    weaves = find_weaves(road, 10_000)
+    for first in 1..road.joints.size {
+      for last in first..road.joints.size {
+        expect weaves.any(weave => weave.first == first and weave.last == last)
+          == models.has_forced_meeting(road, first, last)
+      }
+    }
+  }
+}
