@@ -139,27 +139,30 @@ pub fn has_forced_meeting(road: Road, first: Size, last: Size) -> Bool {
 
 pub data PlainWeave { first: Int, last: Int, label: Text }
 
+// Sources and destinations are numbered as they're listed above, so 0 is the highway.
+fn is_weave(road: Road, first: Size, last: Size, entrance: Int, exit: Int) -> Bool {
+  starts = sources(road.joints[first - 1])
+  ends = destinations(road.joints[last])
+  for from in 0..starts.size {
+    for to in 0..ends.size {
+      if from == entrance or to == exit { continue }
+      entering = ways(road, first, last, starts[entrance], ends[to])
+      if all_meet(entering, ways(road, first, last, starts[from], ends[exit])) { return true }
+    }
+  }
+
+  through = ways(road, first, last, starts[0], ends[0])
+  all_meet(ways(road, first, last, starts[entrance], ends[exit]), through)
+}
+
 pub fn weaves(road: Road, longest: Int) -> List<PlainWeave> {
   var expected = List<PlainWeave>()
   for at, joint in road.joints {
-    for entrance in joint.ramps.filter(ramp => ramp.kind is :entrance) {
-      on_ramp = entrance.connections.map(each => each.to)
-      upstream = joint.feeds.map(feed => feed.to)
+    for i, entrance in joint.ramps.filter(ramp => ramp.kind is :entrance) {
       for last in at + 1..road.joints.size {
         length = road.sections[at + 1..=last].sum(section => Int(section.length))
-        onward = road.joints[last].feeds.map(feed => feed.from)
-        for exit in road.joints[last].ramps.filter(
-          ramp => ramp.kind is :exit and length <= longest
-        ) {
-          off_ramp = exit.connections.map(each => each.from)
-          if all_meet(
-            ways(road, at + 1, last, on_ramp, onward),
-            ways(road, at + 1, last, upstream, off_ramp),
-          )
-              or all_meet(
-                ways(road, at + 1, last, on_ramp, off_ramp),
-                ways(road, at + 1, last, upstream, onward),
-              ) {
+        for j, exit in road.joints[last].ramps.filter(ramp => ramp.kind is :exit) {
+          if length <= longest and is_weave(road, at + 1, last, i + 1, j + 1) {
             kind = if entrance.side == exit.side { "weave" } else { "two-sided weave" }
             label = "{entrance.name} → {exit.name}: {length} m {kind}"
             expected.push(PlainWeave { first: at + 1, last, label })

@@ -1,9 +1,10 @@
 // Finds the short stretches where entering and exiting traffic must cross.
 //
-// From each entrance it follows two drivers: one who enters there, and one who was already on the
-// highway. At an exit, one of them leaves and the other stays on. They must cross if each has a
-// permitted way, but no two such ways keep them apart. Drivers are apart as long as they're in
-// different lanes and only swap sides at a joint, where that takes a bridge.
+// From each entrance it follows two drivers: one who enters there, and another who comes along the
+// highway or by a second entrance at that joint. At an exit, one of them leaves, and the other
+// stays on or takes a second exit there. They must cross if each has a permitted way, but no two
+// such ways keep them apart. Drivers are apart as long as they're in different lanes and only swap
+// sides at a joint, where that takes a bridge.
 import ./road { Joint, Metres, Ramp, Road, Section }
 import ./routing
 
@@ -22,7 +23,7 @@ type Drivers {
   // Has the leftmost lane of each lane's group.
   groups: List<Int>,
   entering: Set<Int> = Set(),
-  already_on: Set<Int> = Set(),
+  other: Set<Int> = Set(),
   // The groups that they can be in while apart, and whether the entering driver is on the left.
   apart: Set<(Int, Int, Bool)> = Set(),
 }
@@ -31,23 +32,23 @@ fn Drivers.new(section: Section) -> Drivers {
   Drivers { groups: section.all_lanes().map(lane => routing.reach(section, lane).0) }
 }
 
-fn Drivers.can_be_apart(self, entering: Int, already_on: Int) -> Bool {
-  entering != already_on
-    and @apart.has((@groups[entering], @groups[already_on], entering < already_on))
+fn Drivers.can_be_apart(self, entering: Int, other: Int) -> Bool {
+  entering != other and @apart.has((@groups[entering], @groups[other], entering < other))
 }
 
-fn Drivers.allow_apart(edit self, entering: Int, already_on: Int) {
-  if entering != already_on {
-    _ = @apart.add((@groups[entering], @groups[already_on], entering < already_on))
+fn Drivers.allow_apart(edit self, entering: Int, other: Int) {
+  if entering != other {
+    _ = @apart.add((@groups[entering], @groups[other], entering < other))
   }
 }
 
-fn Drivers.after_entrance(entrance: Ramp, joint: Joint, section: Section) -> Drivers {
+// Each driver comes into the section by one of the lanes given for them.
+fn Drivers.arriving(section: Section, for_entering: [Int], for_other: [Int]) -> Drivers {
   var drivers = Drivers(section)
-  for feed in joint.feeds { _ = drivers.already_on.add(drivers.groups[feed.to]) }
-  for lane in entrance.highway_lanes() {
+  for other in for_other { _ = drivers.other.add(drivers.groups[other]) }
+  for lane in for_entering {
     _ = drivers.entering.add(drivers.groups[lane])
-    for feed in joint.feeds { drivers.allow_apart(lane, feed.to) }
+    for other in for_other { drivers.allow_apart(lane, other) }
   }
 
   drivers
@@ -57,9 +58,9 @@ fn Drivers.after_joint(self, joint: Joint, section: Section) -> Drivers {
   var next = Drivers(section)
   for feed in joint.feeds {
     if @entering.has(@groups[feed.from]) { _ = next.entering.add(next.groups[feed.to]) }
-    if @already_on.has(@groups[feed.from]) { _ = next.already_on.add(next.groups[feed.to]) }
-    for other in joint.feeds {
-      if @can_be_apart(feed.from, other.from) { next.allow_apart(feed.to, other.to) }
+    if @other.has(@groups[feed.from]) { _ = next.other.add(next.groups[feed.to]) }
+    for beside in joint.feeds {
+      if @can_be_apart(feed.from, beside.from) { next.allow_apart(feed.to, beside.to) }
     }
   }
 
@@ -67,33 +68,54 @@ fn Drivers.after_joint(self, joint: Joint, section: Section) -> Drivers {
 }
 
 // Each driver has to leave the section by one of the lanes given for them.
-fn Drivers.must_cross(self, for_entering: [Int], for_already_on: [Int]) -> Bool {
+fn Drivers.must_cross(self, for_entering: [Int], for_other: [Int]) -> Bool {
   for_entering.any(lane => @entering.has(@groups[lane]))
-    and for_already_on.any(lane => @already_on.has(@groups[lane]))
-    and not for_entering.any(lane => for_already_on.any(other => @can_be_apart(lane, other)))
+    and for_other.any(lane => @other.has(@groups[lane]))
+    and not for_entering.any(lane => for_other.any(other => @can_be_apart(lane, other)))
 }
 
-fn Drivers.weave_at(self, exit: Ramp, joint: Joint) -> Bool {
-  staying = joint.feeds.map(feed => feed.from)
-  @must_cross(staying, exit.highway_lanes()) or @must_cross(exit.highway_lanes(), staying)
+// Returns the lanes of each other road into the section that `ramp` enters, or out of the one that
+// it leaves. The highway comes first.
+fn alternatives(joint: Joint, ramp: Ramp) -> List<List<Int>> {
+  var all: List<List<Int>> = [
+    joint.feeds.map(feed => if ramp.kind is :entrance { feed.to } else { feed.from }),
+  ]
+  for other in joint.ramps {
+    if other.kind == ramp.kind and other != ramp { all.push(other.highway_lanes()) }
+  }
+
+  all
+}
+
+// `pairs` has the entering driver with one from each of the entrance's alternatives.
+fn is_weave(pairs: [Drivers], exit: Ramp, joint: Joint) -> Bool {
+  leaving = exit.highway_lanes()
+  onward = alternatives(joint, exit)
+
+  // Either the other driver takes the exit, or the entering one does, across the through traffic.
+  pairs.any(drivers => onward.any(lanes => drivers.must_cross(lanes, leaving)))
+    or pairs[0].must_cross(leaving, onward[0])
 }
 
 // Returns the weaves that begin at `entrance`, which leads into section `first`.
 fn weaves_from(road: Road, entrance: Ramp, first: Size, longest: Metres) -> List<Weave> {
   var weaves = List<Weave>(), length = 0
-  var drivers = Drivers.after_entrance(entrance, road.joints[first - 1], road.sections[first])
+  var pairs = alternatives(road.joints[first - 1], entrance).map(lanes => {
+    Drivers.arriving(road.sections[first], entrance.highway_lanes(), lanes)
+  })
+
   for last in first..road.joints.size {
     length += road.sections[last].length
     if length > longest { break }
 
     joint = road.joints[last]
     for exit in joint.ramps {
-      if exit.kind is :exit and drivers.weave_at(exit, joint) {
+      if exit.kind is :exit and is_weave(pairs, exit, joint) {
         weaves.push(Weave { entrance, exit, first, last, length })
       }
     }
 
-    drivers = drivers.after_joint(joint, road.sections[last + 1])
+    pairs = pairs.map(drivers => drivers.after_joint(joint, road.sections[last + 1]))
   }
 
   weaves
