@@ -71,6 +71,13 @@ test "a refused plan leaves the output alone" with scenarios {
   })
 }
 
+test "a plan that comes through a pipe isn't overwritten" with scenarios {
+  with_tool(() => {
+    expect run_command("- -o small", input: small_plan).exit_code == 2
+    expect read_file("small") == small_plan
+  })
+}
+
 test "files that can't be used" with scenarios {
   with_tool(() => {
     write_file("binary", [u8(0xff)])
