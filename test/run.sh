@@ -26,19 +26,34 @@ END
 expect_exit 0 "$PROGRAM" plan -o saved
 expect_text saved Weir
 
-# Standard input can be a file or a pipe, but not the file that the output would replace.
-expect_exit 0 "$PROGRAM" - -o redirected < plan
-cmp saved redirected
-cat plan | expect_exit 0 "$PROGRAM" - -o redirected
-cmp saved redirected
+# However the plan gets to the program, the output replaces an earlier one, and never the plan.
 cp plan original
 ln -s plan link
-for output in plan link; do
-  expect_exit 2 "$PROGRAM" - -o $output < plan
-  expect_text err 'would overwrite the plan'
-  expect_exit 2 "$PROGRAM" plan -o $output
-  cmp plan original
-done
+ln plan twin
+mkfifo fifo
+while read -r command <&3; do
+  for earlier in '' 'Notes'; do
+    echo "$earlier" > redirected
+    OUT=redirected expect_exit 0 sh -c "$command"
+    cmp saved redirected
+  done
+
+  OUT=redirected expect_exit 0 sh -c "$command"
+  for output in plan link twin; do
+    OUT=$output expect_exit 2 sh -c "$command"
+    expect_text err 'would overwrite'
+    cmp $output original
+  done
+done 3<<'END'
+"$PROGRAM" plan -o $OUT
+"$PROGRAM" - -o $OUT < plan
+"$PROGRAM" - -o $OUT <> plan
+"$PROGRAM" /dev/stdin -o $OUT < plan
+cat plan | "$PROGRAM" - -o $OUT
+cat plan | "$PROGRAM" /dev/stdin -o $OUT
+sed 's/$/ # edited/' plan | "$PROGRAM" - -o $OUT
+timeout 10 sh -c 'cat plan > fifo' & "$PROGRAM" fifo -o $OUT; code=$?; wait; exit $code
+END
 
 sed 's/feed a b/feed a b to b a/' plan > crossed
 expect_exit 1 "$PROGRAM" crossed
