@@ -29,4 +29,4 @@
 - A name can't be blank, or hold a double quote or a control character.
 - The line between two lanes that run side by side from one section to the next is drawn solid if it's solid in either. There's no line if a strip of land parts them in either, or if a feed on their level leads from one to the other.
 - A section's width grows with the square root of its length, and with what has to be written in it.
-- The output never replaces the plan, whether that's named or comes by `< FILE`. A pipe hides where the plan came from, so that can't be checked. A refused plan leaves an earlier output alone.
+- `-o` never replaces the plan. A pipe hides where the plan came from, so then `-o` won't replace any file that holds a valid plan. A refused plan leaves an earlier output alone.

@@ -22,23 +22,32 @@ Options is cli.Cli {
 
 type Failure = refused(Text) | cannot_start(Text) | write_failed(Text)
 
-fn read_plan(options: Options) -> List<u8> {
-  output = options.out?.path()
-  if options.file.path() is some(input) {
-    if output is some(path) and io.is_same_file(input, path) { fail would_overwrite() }
-    return io.reader(input).read_all()
-  }
-
-  // Standard input may be the output too, as in `- -o plan < plan`.
-  redirected = io.open_stdin() else return io.stdin().read_all()
-  if output is some(path) and io.stat(path) is some(old_output) {
-    if old_output.is_same_file(redirected.stat()) { fail would_overwrite() }
-  }
-
-  redirected.read_all()
+// Returns the plan's bytes, and where they came from if the system can say.
+fn read_input(input: Path?) -> (List<u8>, io.Stat?) {
+  if input is some(path) { return (io.reader(path).read_all(), io.stat(path)) }
+  redirected = io.open_stdin() else return (io.stdin().read_all(), none)
+  (redirected.read_all(), redirected.stat())
 }
 
-fn would_overwrite() -> Failure { :cannot_start("--out would overwrite the plan") }
+fn would_overwrite_plan(output: Path, source: io.Stat?) -> Bool {
+  old_output = io.stat(output) else return false
+  if old_output.kind is not :file { return false }
+  if source is some(file) and file.kind is :file { return file.is_same_file(old_output) }
+
+  // A pipe hides its source, which could be any plan that the user can read.
+  text = io.read_text(output) catch io.Error { reason: :denied | :not_utf8, .. } { return false }
+  _ = plan.parse(text) catch _ { return false }
+  true
+}
+
+fn read_plan(options: Options) -> List<u8> {
+  (bytes, source) = read_input(options.file.path())
+  if options.out?.path() is some(output) and would_overwrite_plan(output, source) {
+    fail Failure.cannot_start("--out would overwrite the plan")
+  }
+
+  bytes
+}
 
 fn run(options: Options) {
   bytes = read_plan(options) catch io.Error(e) { fail Failure.cannot_start("{e}") }
