@@ -41,6 +41,18 @@ test "a lane's name can't be blank either" {
   expect Statement(1, "a : \u{a0}") fails Mistake { message: "a name can't be blank", .. }
 }
 
+test "a name that shows nothing is blank, whatever it's made of" {
+  unseen = each("\u{200b}", "\u{2060}", "\u{feff}", "\u{ad}", "\u{3164}", "\u{200b}\u{a0}\u{200d}")
+  expect Statement(1, "a : {unseen}") fails Mistake { message: "a name can't be blank", .. }
+
+  var quoted = Statement(1, "\"{unseen}\"")
+  expect quoted.name() fails Mistake { message: "a name can't be blank", .. }
+
+  // Some scripts need these between their letters.
+  var inside = Statement(1, "\"a{unseen}b\" a{unseen}b")
+  expect inside.name() == "a{unseen}b" and inside.lane() == "a{unseen}b"
+}
+
 test "any line is split or refused" (text: Text) {
   _ = Statement(1, text) catch _ { return }
 }
