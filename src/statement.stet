@@ -26,7 +26,7 @@ fn next_token(edit scanner: scan.Scanner, line_number: Int) -> Token {
     word = printable(scanner.eat_until_one_of(word_endings), line_number)
 
     // A no-break space doesn't end a word, so it could name a lane that shows no name.
-    if unicode.trim(word).is_empty() {
+    if shows_nothing(word) {
       fail Mistake { line_number, message: "a name can't be blank" }
     }
 
@@ -39,6 +39,10 @@ fn next_token(edit scanner: scan.Scanner, line_number: Int) -> Token {
   }
 
   :quoted(printable(name, line_number))
+}
+
+fn shows_nothing(name: Str) -> Bool {
+  name.chars.all(c => c.is_space() or unicode.is_default_ignorable(c))
 }
 
 // Names end up on a terminal and in XML, which has no way to write U+FFFE or U+FFFF.
@@ -95,7 +99,7 @@ pub fn Statement.is_at_name(self) -> Bool { @tokens.get(@at) is some(:quoted(_))
 
 pub fn Statement.name(edit self) -> Text {
   some(:quoted(name)) = @tokens.get(@at) else fail @expected("a name in quotes")
-  if unicode.trim(name).is_empty() { fail @mistake("a name can't be blank") }
+  if shows_nothing(name) { fail @mistake("a name can't be blank") }
   @at += 1
   name
 }
