@@ -146,3 +146,8 @@ test "a valid plan is accepted, with every lane and ramp where it was written" (
     for at in 0..road.joints.size { expect_joint(sketch, road, at) }
   }
 }
+
+test "a comment can't swallow the line after a lone CR" {
+  expect joint_refusal("feed a b  # both\rexit right \"X\" from b")
+    == "2: a line can only end with LF or CR LF"
+}
