@@ -151,3 +151,32 @@ test "a comment can't swallow the line after a lone CR" {
   expect joint_refusal("feed a b  # both\rexit right \"X\" from b")
     == "2: a line can only end with LF or CR LF"
 }
+
+// These are all that Unicode counts as ending a line.
+const line_endings: List<Text> = [
+  "\n",
+  "\r\n",
+  "\r",
+  "\u{b}",
+  "\u{c}",
+  "\u{85}",
+  "\u{2028}",
+  "\u{2029}",
+]
+
+test "however a line ends, the plan means the same or is refused at that line" (seed: u64) {
+  lines = samples.random_plan(seed).lines()
+  expected = parse(lines.join("\n"))
+  for at in 1..lines.size {
+    for comment in ["", " ", " # note"] {
+      for ending in line_endings {
+        found = parse("{lines[..at].join("\n")}{comment}{ending}{lines[at..].join("\n")}") catch e {
+          expect e.line_number == at and not ending.ends_with("\n")
+          continue
+        }
+
+        expect found == expected
+      }
+    }
+  }
+}
