@@ -13,6 +13,12 @@ pub type Statement { pub readonly line_number: Int, tokens: List<Token>, at: Siz
 const word_endings = ascii_set(" \t\"#:|")
 
 pub fn Statement.new(line_number: Int, text: Str) -> Statement {
+  // An editor may start a new line at any of these, and a comment would swallow that line.
+  if unicode.trim(text).chars
+      .any(c => c is '\u{a}'..='\u{d}' | '\u{85}' | '\u{2028}' | '\u{2029}') {
+    fail Mistake { line_number, message: "a line can only end with LF or CR LF" }
+  }
+
   var scanner = scan.new(text, scan.Comments { line: "#" }), tokens = List<Token>()
   while scanner.skip_to_token() is not none { tokens.push(next_token(edit scanner, line_number)) }
   Statement { line_number, tokens }
