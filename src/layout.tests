@@ -34,3 +34,9 @@ test "lanes and ramps are on the page, in order, and sections follow each other"
     }
   }
 }
+
+test "a section has room for a name in capitals" {
+  study = Study(plan.parse(`section "WOLVERHAMPTON WOMBOURNE" 100m a`), 600)
+  span = Layout(study).sections[0]
+  expect span.right - span.left >= 215  // This is its width in bold Helvetica.
+}
