@@ -1,0 +1,87 @@
+#!/bin/sh
+# Has Chromium lay out the pictures, and measures their text, which the other tests can't see.
+set -e
+
+if ! command -v chromium > /dev/null \
+    || ! fc-match Helvetica | grep -qE 'Helvetica|Arial|Liberation|Nimbus'; then
+  echo 'it needs Chromium, and a font with the widths of Helvetica' > "$SKIP_FILE"
+  exit 0
+fi
+
+# Draws a road with a weave and lane changes, where every name is made of $1.
+draw() {
+  "$PROGRAM" - <<END
+title "$1"
+section "$1" 1m $1 : b
+feed $1 b
+entrance right "$1" to c
+section "$1" 1m $1 : b : c
+feed $1 b
+exit right "$1" from c
+section "$1" 1m $1 : b
+journey from "$1" to "$1"
+journey from start lane $1 to "$1"
+END
+  "$PROGRAM" - <<END
+title "$1$1"
+section "A" 1m a
+END
+}
+
+# Prints a long name for each character that a lane can have from ASCII, and from the Latin-1, Greek
+# and Cyrillic alphabets.
+long_names() {
+  LC_ALL=C awk '
+    function name(letter, i) { for (i = 0; i < 40; i++) printf "%s", letter; print "" }
+    function names(first, last, code) {
+      for (code = first; code <= last; code++) name(sprintf("%c%c", 192 + code / 64, 128 + code % 64))
+    }
+    BEGIN {
+      for (code = 36; code < 127; code++) if (code != 58 && code != 124) name(sprintf("%c", code))
+      names(192, 255); names(945, 969); names(1024, 1119)
+    }'
+}
+
+{
+  echo '<!doctype html><meta charset="utf-8"><body>'
+  long_names | while read -r name; do draw "$name"; done
+  cat <<'END'
+<script>
+const inside = (a, b) =>
+  b.x <= a.x && a.x + a.width <= b.x + b.width && b.y <= a.y && a.y + a.height <= b.y + b.height
+const overlap = (a, b) =>
+  a.x < b.x + b.width && b.x < a.x + a.width && a.y < b.y + b.height && b.y < a.y + a.height
+
+const faults = []
+const pictures = document.querySelectorAll('svg')
+for (const svg of pictures) {
+  const all = selector => [...svg.querySelectorAll(selector)]
+  const check = (text, holds, fault) => holds || faults.push(`${text.textContent}: ${fault}`)
+
+  for (const text of all('text')) {
+    check(text, inside(text.getBBox(), svg.viewBox.baseVal), 'runs off the page')
+    const others = all('text, .change').filter(other => other != text)
+    check(text, !others.some(other => overlap(text.getBBox(), other.getBBox())), 'is overlapped')
+  }
+
+  for (const text of all('.entrance text, .exit text')) {
+    const sign = text.previousElementSibling
+    check(text, inside(text.getBBox(), sign.getBBox()), 'runs off its sign')
+  }
+
+  for (const text of all('text.heading, text.lane')) {
+    const fits = all('.column').some(column => inside(text.getBBox(), column.getBBox()))
+    check(text, fits, 'runs out of its section')
+  }
+}
+
+document.documentElement.textContent =
+  `\n${pictures.length} pictures, ${faults.length} faults\n${faults.join('\n')}`
+</script>
+END
+} > page.html
+
+# The page is the one that was just written, and Chromium's own sandbox doesn't start as root.
+timeout 120 chromium --headless --no-sandbox --disable-gpu --user-data-dir=profile \
+  --dump-dom page.html > measured 2> errors || { cat errors; exit 1; }
+grep -qx '548 pictures, 0 faults' measured || { head -n 20 measured; exit 1; }
