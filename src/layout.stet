@@ -103,9 +103,21 @@ pub fn change_room(leg: Leg, track: Track) -> Int {
   leg.changes() * change_length + (track.index % 6) * badge_spacing + 8
 }
 
-// The viewer chooses the font, so this is a generous guess.
+// The viewer chooses the font, so this is a guess that's generous for bold Helvetica and its like.
 pub fn text_width(text: Str, size: Int) -> Int {
-  (unicode.display_width(text) * size * 2).ceil_div(3)
+  (text.char_list().sum(c => letter_width(c)) * size).ceil_div(100)
+}
+
+// Returns the room for a character, in hundredths of the font's size.
+fn letter_width(c: Char) -> Int {
+  match c {
+    'M' | 'W' | 'm' | '%' | '@' => 102
+    'A'..='Z' | 'w' | '&' => 80
+    ' '..='~' => 66
+    _ if unicode.char_width(c) == 2 => 132
+    _ if unicode.is_upper(c) => 110
+    else => 100 * unicode.char_width(c)
+  }
 }
 
 pub fn sign_width(name: Str) -> Int { text_width(name, name_size) + 16 }
