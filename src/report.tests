@@ -129,3 +129,22 @@ test "every line of the report is what the plain searches find for the written p
     expect write(Study(parsed, short)) == expected.join("\n") + "\n"
   }
 }
+
+test "a name that's written from right to left doesn't turn the words around it" {
+  text = """
+    section "A" 900m a
+    feed a
+    entrance right "חיפה" to ב
+    section "גשר" 400m a : ב
+    feed a
+    exit right "עכו" from ב
+    section "C" 900m a
+    journey from "חיפה" to "עכו"
+    """
+
+  // A viewer keeps what's between U+2068 and U+2069 to itself.
+  report = write(Study(plan.parse(text), 600)).replace("\u{2068}", "[").replace("\u{2069}", "]")
+  expect report.contains("1. [חיפה] → [עכו]: no lane changes\n")
+  expect report.contains("[חיפה] → [עכו]: 400 m weave\n")
+  expect report.contains("[גשר], 400 m\n") and report.contains("[ב]: exit only")
+}
