@@ -8,7 +8,7 @@ if ! command -v chromium > /dev/null \
   exit 0
 fi
 
-# Draws a road with a weave and lane changes, where every name is made of $1.
+# Draws two roads with names made of $1. One has a weave, and the other is shorter than its title.
 draw() {
   "$PROGRAM" - <<END
 title "$1"
@@ -23,8 +23,12 @@ journey from "$1" to "$1"
 journey from start lane $1 to "$1"
 END
   "$PROGRAM" - <<END
-title "$1$1"
-section "A" 1m a
+title "$1$1$1"
+section "A" 1m a : $1
+feed a $1
+section "B" 1m a : $1
+feed a
+section "C" 1m a
 END
 }
 
@@ -45,12 +49,22 @@ long_names() {
 {
   echo '<!doctype html><meta charset="utf-8"><body>'
   long_names | while read -r name; do draw "$name"; done
+
+  # Hebrew, Arabic, Syriac, Thaana, N'Ko, and the presentation forms of the first two.
+  for name in עכו عمان ܐܪܡ މލ ߒߞߏ שׁשׂ ﻣﺼﺮ; do draw "$name"; done
   cat <<'END'
 <script>
 const inside = (a, b) =>
   b.x <= a.x && a.x + a.width <= b.x + b.width && b.y <= a.y && a.y + a.height <= b.y + b.height
 const overlap = (a, b) =>
   a.x < b.x + b.width && b.x < a.x + a.width && a.y < b.y + b.height && b.y < a.y + a.height
+
+// A word in another script runs in its own direction, but the text around it goes on to the right.
+function isInOrder(text) {
+  const parts = [...text.textContent.matchAll(/(?:(?![ -~])[\p{L}\p{M}])+|[!-~·→]/gu)]
+  const places = parts.map(part => text.getExtentOfChar(part.index).x)
+  return places.every((x, i) => i == 0 || places[i - 1] <= x)
+}
 
 const faults = []
 const pictures = document.querySelectorAll('svg')
@@ -60,6 +74,7 @@ for (const svg of pictures) {
 
   for (const text of all('text')) {
     check(text, inside(text.getBBox(), svg.viewBox.baseVal), 'runs off the page')
+    check(text, isInOrder(text), 'is out of order')
     const others = all('text, .change').filter(other => other != text)
     check(text, !others.some(other => overlap(text.getBBox(), other.getBBox())), 'is overlapped')
   }
@@ -84,4 +99,4 @@ END
 # The page is the one that was just written, and Chromium's own sandbox doesn't start as root.
 timeout 120 chromium --headless --no-sandbox --disable-gpu --user-data-dir=profile \
   --dump-dom page.html > measured 2> errors || { cat errors; exit 1; }
-grep -qx '548 pictures, 0 faults' measured || { head -n 20 measured; exit 1; }
+grep -qx '562 pictures, 0 faults' measured || { head -n 20 measured; exit 1; }
