@@ -27,6 +27,7 @@
 - A connection can't be listed twice. Names are unique among a section's lanes, among the entrances and among the exits, and no lane is called `to` or `bridge`.
 - A length is a whole number of metres up to a billion, and a bridge's level is at most 255.
 - A name can't be blank or invisible, or hold a double quote or a control character.
+- A name in a right-to-left script, such as Hebrew, has the invisible marks U+2068 and U+2069 around it where it could turn an arrow or a number around, in the report too.
 - A line ends with LF or CR LF. Any other kind of line break between two pieces of text is refused.
 - The line between two lanes that run side by side from one section to the next is drawn solid if it's solid in either. There's no line if a strip of land parts them in either, or if a feed on their level leads from one to the other.
 - A section's width grows with the square root of its length, and with what has to be written in it.

@@ -1,5 +1,6 @@
 // Reads the journeys that a plan asks for, and finds their ends on the road.
 import ./joining
+import ./names { among_words }
 import ./road { Ramp, RampKind, Road, Section }
 import ./routing { Trip }
 import ./statement { Mistake, Statement }
@@ -130,7 +131,7 @@ pub fn resolve(road: Road, request: Request) -> Journey {
   }
 
   Journey {
-    label: "{from.label} → {to.label}",
+    label: "{among_words(from.label)} → {among_words(to.label)}",
     trip: Trip {
       first: from.section,
       last: to.section,

@@ -4,6 +4,7 @@
 import unicode
 import ./alignment
 import ./continuity { Prospect }
+import ./names { among_words }
 import ./road { RampKind, Road, Side }
 import ./routing { Leg }
 import ./study { Study }
@@ -123,7 +124,7 @@ fn letter_width(c: Char) -> Int {
 pub fn sign_width(name: Str) -> Int { text_width(name, name_size) + 16 }
 
 pub fn lane_label(name: Str, prospect: Prospect) -> Text {
-  var label: Text = name
+  var label = among_words(name)
   if prospect.fate is :exit_only { label.add(" · exit only") }
   if prospect.fate is :ends { label.add(" · ends") }
   match prospect.changes {

@@ -1,5 +1,6 @@
 // Says in words what was found.
 import ./continuity { Prospect }
+import ./names { among_words }
 import ./study { Route, Study }
 
 pub fn write(study: Study) -> Text {
@@ -8,9 +9,9 @@ pub fn write(study: Study) -> Text {
 
   out.add("Lanes, from left to right\n")
   for at, section in study.road.sections {
-    out.add("  {section.name}, {section.length} m\n")
+    out.add("  {among_words(section.name)}, {section.length} m\n")
     for lane, name in section.lanes {
-      out.add("    {name}: {describe(study.prospects[at][lane])}\n")
+      out.add("    {among_words(name)}: {describe(study.prospects[at][lane])}\n")
     }
   }
 

@@ -5,6 +5,7 @@
 // stays on or takes a second exit there. They must cross if each has a permitted way, but no two
 // such ways keep them apart. Drivers are apart as long as they're in different lanes and only swap
 // sides at a joint, where that takes a bridge.
+import ./names { among_words }
 import ./road { Joint, Metres, Ramp, Road, Section }
 import ./routing
 
@@ -15,7 +16,9 @@ pub fn Weave.kind(self) -> Str {
   if @entrance.side == @exit.side { "weave" } else { "two-sided weave" }
 }
 
-pub fn Weave.summary(self) -> Text { "{@entrance.name} → {@exit.name}: {@length} m {@kind()}" }
+pub fn Weave.summary(self) -> Text {
+  "{among_words(@entrance.name)} → {among_words(@exit.name)}: {@length} m {@kind()}"
+}
 
 // Where the two drivers can be in one section. A driver can use any lane of a group of lanes with
 // only dashed lines between them, so a group stands for its lanes.
