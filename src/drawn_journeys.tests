@@ -174,6 +174,20 @@ test "the legend gives each journey's number, colour, ends and lane changes" (se
   for trace in traces(drawing) { expect trace.colour == badges[trace.number - 1].get("fill") }
 }
 
+test "up to nine journeys never hide each other where they run side by side" (seed: u64) {
+  for sketch in samples.batch(seed) {
+    drawing = drawings.of(Sketch { ..sketch, errands: sketch.journeys().first_items(9) })
+    sweeps = drawing.all("path", "journey").flat_map(path => path.sweeps())
+    for column in drawing.columns {
+      entering = sweeps.filter(sweep => sweep.left == column.left).map(sweep => sweep.start)
+      leaving = sweeps.filter(sweep => sweep.right == column.right).map(sweep => sweep.end)
+      for heights in [entering.sorted(), leaving.sorted()] {
+        for i in 1..heights.size { expect heights[i - 1] + 3 <= heights[i] }
+      }
+    }
+  }
+}
+
 test "a hundred journeys in one lane all stay inside it" {
   section = Stretch { name: "S", length: 1, lanes: ["a", "b", "c"], markings: ["|", "|"] }
   errands = List.filled(100, Errand { from: :lane("b"), to: :highway })

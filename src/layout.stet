@@ -97,6 +97,13 @@ pub fn Layout.track_offset(self, route: Int) -> Int {
   3 - spread / 2 + spread * @tracks[route].index / gaps
 }
 
+// Up to nine tracks lie side by side, and none hides another.
+pub proof fn tracks_keep_apart(page: Layout, upper: Int, lower: Int) {
+  require 0 <= upper < page.tracks.size, 0 <= lower < page.tracks.size
+  require page.track_count <= 9, page.tracks[upper].index < page.tracks[lower].index
+  claim page.track_offset(upper) + 3 <= page.track_offset(lower)
+}
+
 // Returns how far before the end of its section a leg starts to change lanes. Journeys that run
 // side by side change at different points.
 pub fn change_room(leg: Leg, track: Track) -> Int {
