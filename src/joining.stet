@@ -154,6 +154,11 @@ pub fn join(before: Section, all: [Listed], after: Section) -> Joint {
     }
   }
 
+  // Each keeps its level, and its place in the order from left to right.
+  claim if succeeds {
+    listing.are_placed(all.size, all_connections(result.feeds, result.ramps))
+  }
+
   var feeds = List<Connection>(), ramps = List<Ramp>(), sources = Map<(Int, Int), Size>()
   for at, listed in all {
     invariant listing.are_placed(at, all_connections(feeds, ramps))

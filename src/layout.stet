@@ -36,6 +36,10 @@ pub type Layout {
   claim every track in @tracks { track.index < @track_count }
 
 pub fn Layout.new(study: Study) -> Layout {
+  // The page uses the offsets that bend the fewest through lanes.
+  claim result.road == study.road
+    and result.offsets == alignment.offsets(study.road, study.prospects)
+
   road = study.road
   offsets = alignment.offsets(road, study.prospects)
   rows = rows_in_use(road, offsets)
