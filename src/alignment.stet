@@ -66,7 +66,7 @@ fn best_shift(feeds: [Connection], all: [Wish]) -> Int {
     (through, all.count(wish => wish.shift != all[i].shift), feeds[i].from, feeds[i].to)
   })
 
-  best = costs.find_min_by(cost => cost) else return 0  // With no feeds, any shift will do.
+  best = costs.find_min_by(cost => cost) else panic("a plan is refused if a section has no feed")
   all[best].shift
 }
 
