@@ -4,6 +4,10 @@
 - **How short is a "short" section?** The spec gives no length. It's 600 m or less from the entrance to the exit, and `--short` changes that.
 - **Does an entrance on one side and an exit on the other count as a weave?** It does, if traffic from the one to the other has to cut across the through traffic. It's marked as a two-sided weave, so a reader can tell it apart.
 - **Does a lane change need a least distance to be "permitted"?** The spec only names solid lines, so any number of dashed lines may be crossed in a section of any length.
+- **Is a weave two-sided by where its ramps lie, or by the lanes that they meet?** It's by where they lie. So an entrance on the right that's bridged to the left lane makes a plain "weave" with an exit on the right.
+- **How far must traffic go on, to count as staying on?** Only past the exit in question. So a bridge that avoids the crossing takes a weave away, even if it only leads to a later exit. The alternative is to ask for a way to the highway's end.
+- **Should a solid line go on along a taper?** It doesn't, so the picture has a gap in the line where a lane opens or ends behind one. No journey uses that gap.
+- **How should a road with many journeys be shown?** Each is drawn in full. If more than nine need tracks side by side, their lines overlap, all along the road. With a journey from each entrance, the file also grows with the square of the road's length, to 113 MB for 2,000 sections and 1,000 entrances. The alternative is to end a journey's line where it joins another's.
 
 ## Rules that must always hold
 1. My lanes are drawn in the left-to-right order that I gave them.
