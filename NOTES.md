@@ -1,10 +1,6 @@
 # Notes
 
 ## Open questions about the spec
-- **How short is a "short" section?** The spec gives no length. It's 600 m or less from the entrance to the exit, and `--short` changes that.
-- **Does an entrance on one side and an exit on the other count as a weave?** It does, if traffic from the one to the other has to cut across the through traffic. It's marked as a two-sided weave, so a reader can tell it apart.
-- **Does a lane change need a least distance to be "permitted"?** The spec only names solid lines, so any number of dashed lines may be crossed in a section of any length.
-- **Is a weave two-sided by where its ramps lie, or by the lanes that they meet?** It's by where they lie. So an entrance on the right that's bridged to the left lane makes a plain "weave" with an exit on the right.
 - **How far must traffic go on, to count as staying on?** Only past the exit in question. So a bridge that avoids the crossing takes a weave away, even if it only leads to a later exit. The alternative is to ask for a way to the highway's end.
 - **Should a solid line go on along a taper?** It doesn't, so the picture has a gap in the line where a lane opens or ends behind one. No journey uses that gap.
 - **How should a road with many journeys be shown?** Each is drawn in full. If more than nine need tracks side by side, their lines overlap, all along the road. With a journey from each entrance, the file also grows with the square of the road's length, to 113 MB for 2,000 sections and 1,000 entrances. The alternative is to end a journey's line where it joins another's.
@@ -19,6 +15,7 @@
 
 ## Other rules
 - Following a feed is never a lane change, even at a fork or a merge. Lanes are only changed within a section.
+- A lane change needs no least distance, so any number of dashed lines may be crossed in a section of any length.
 - A through lane is one that a driver can use from the first section to the last with no lane change.
 - Of equally good ways, a journey starts in the leftmost lane, takes the left branch of a fork, and changes as few lanes in each section as it can, so a change shows in the last section that allows it. Of two lanes that are as near, it takes the left one.
 - A journey with no permitted way is a finding and not a mistake. It's listed but not drawn, and the exit code is 0.
@@ -26,6 +23,8 @@
 - An entrance and an exit on the same side, between the same two sections, always cross, so one needs a bridge.
 - Two bridges on the same level can't cross each other.
 - A weave is named for an entrance and an exit. Either the entrance's traffic, going anywhere else, must cross the exit's, coming from anywhere else, or traffic from the one to the other must cross the through traffic. "Anywhere else" is the highway, or another ramp between the same two sections. Having to share a lane counts as crossing.
+- A weave is short if it's 600 m or less from the entrance to the exit, unless `--short` gives another length.
+- Ramps on opposite sides make a two-sided weave. That goes by where they lie, and not by the lanes that they meet, so an entrance on the right that's bridged to the left lane makes a plain weave with an exit on the right.
 - A weave can span several sections, and its length is their sum. There's none if solid lines make one of the two crossing movements impossible, or if a bridge lets them stay apart.
 - Every section after the first needs a feed, and no connection can come before the first section or after the last.
 - A connection can't be listed twice. Names are unique among a section's lanes, among the entrances and among the exits, and no lane is called `to` or `bridge`.
