@@ -73,6 +73,73 @@ test "traffic for two exits can weave though none of it stays on" {
     == ["In → Q: 200 m weave"]
 }
 
+test "a bridge that only helps those bound for a later exit leaves the weave" {
+  expect summaries("""
+    section "A" 500m a : b
+    feed a b
+    entrance right "On" to x
+    section "B" 300m a : b : x
+    feed a b x
+    exit right "Off" from b bridge
+    section "C" 2000m a : b || x
+    feed a b
+    exit right "Later" from x
+    section "D" 300m a : b
+    """)
+    == ["On → Off: 300 m weave"]
+}
+
+test "a bridge that only helps those from an earlier entrance leaves the weave" {
+  expect summaries("""
+    section "A" 300m a : b
+    feed a b
+    entrance right "Earlier" to x
+    section "B" 2000m a : b || x
+    feed a b x
+    entrance right "On" to b bridge
+    section "C" 300m a : b : x
+    feed a b
+    exit right "Off" from x
+    section "D" 500m a : b
+    """)
+    == ["On → Off: 300 m weave"]
+}
+
+test "a bridge that serves everyone avoids the weave" {
+  expect summaries("""
+    section "A" 500m a : b
+    feed a b
+    entrance right "On" to x
+    section "B" 300m a : b : x
+    feed a b x
+    exit right "Off" from b bridge
+    section "C" 2000m a : b || x
+    feed a b x
+    section "D" 700m a : b : x
+    feed a b
+    section "E" 300m a : b
+    """)
+    == []
+}
+
+test "traffic weaves on a collector road that never leads back to the highway" {
+  expect summaries("""
+    section "A" 500m a : b
+    feed a b b to a b x
+    section "B" 700m a : b || x
+    feed a b x
+    entrance right "Loop in" to y
+    section "C" 250m a : b || x : y
+    feed a b x
+    exit right "Loop out" from y
+    section "D" 700m a : b || x
+    feed a b
+    exit right "Town" from x
+    section "E" 500m a : b
+    """)
+    == ["Loop in → Loop out: 250 m weave"]
+}
+
 // Many random roads have no weave, so each run tries a batch of them.
 test "the weaves are those where every pair of permitted ways meets" (seed: u64) {
   for extra in 0..u64(20) {
