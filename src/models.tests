@@ -1,5 +1,5 @@
 // Slow, plain searches that say what should be found on a road, for the tests of other modules.
-import ./road { Joint, Road }
+import ./road { Road }
 import ./routing { Leg, Trip }
 import ./sketches { Errand, Sketch }
 
@@ -98,7 +98,7 @@ fn ways(
   every_way(road, Trip { first, last, start_lanes, end_lanes })
 }
 
-fn all_meet(ours: [List<Leg>], theirs: [List<Leg>]) -> Bool {
+pub fn all_meet(ours: [List<Leg>], theirs: [List<Leg>]) -> Bool {
   ours.size > 0 and theirs.size > 0 and ours.all(one => theirs.all(other => meet(one, other)))
 }
 
@@ -110,49 +110,76 @@ fn meet(one: [Leg], other: [Leg]) -> Bool {
   false
 }
 
-// Lists the lanes that the highway feeds across a joint, and then those that each entrance feeds.
-fn sources(joint: Joint) -> List<List<Int>> {
-  ramps = joint.ramps.filter(ramp => ramp.kind is :entrance).map(ramp => ramp.connections)
-  (List.filled(1, joint.feeds) + ramps).map(all => all.map(each => each.to))
+// Some drivers, and the lanes by which they come into a stretch or leave it. `road` is 0 for the
+// highway, and the ramps count from 1.
+data Stream { road: Int, lanes: List<Int> }
+
+// Lists all who come along the highway into section `first`, then those of them who had a way from
+// the first section, and then those from each entrance.
+fn sources(road: Road, first: Size) -> List<Stream> {
+  joint = road.joints[first - 1]
+  from_start = joint.feeds.filter(
+    feed => ways(road, 0, first - 1, road.sections[0].all_lanes(), [feed.from]).size > 0
+  )
+  var streams: List<Stream> = [
+    Stream { road: 0, lanes: joint.feeds.map(feed => feed.to) },
+    Stream { road: 0, lanes: from_start.map(feed => feed.to) },
+  ]
+  for i, ramp in joint.ramps.filter(ramp => ramp.kind is :entrance) {
+    streams.push(Stream { road: i + 1, lanes: ramp.connections.map(each => each.to) })
+  }
+
+  streams
 }
 
-// Lists the lanes that feed the highway across a joint, and then those that feed each exit.
-fn destinations(joint: Joint) -> List<List<Int>> {
-  ramps = joint.ramps.filter(ramp => ramp.kind is :exit).map(ramp => ramp.connections)
-  (List.filled(1, joint.feeds) + ramps).map(all => all.map(each => each.from))
+// Lists all who stay on the highway after section `last`, then those of them who have a way to the
+// last section, and then those for each exit.
+fn destinations(road: Road, last: Size) -> List<Stream> {
+  joint = road.joints[last]
+  to_end = joint.feeds.filter(feed => changes_to_stay_on(road, last + 1, feed.to) is not none)
+  var streams: List<Stream> = [
+    Stream { road: 0, lanes: joint.feeds.map(feed => feed.from) },
+    Stream { road: 0, lanes: to_end.map(feed => feed.from) },
+  ]
+  for i, ramp in joint.ramps.filter(ramp => ramp.kind is :exit) {
+    streams.push(Stream { road: i + 1, lanes: ramp.connections.map(each => each.from) })
+  }
+
+  streams
+}
+
+// Every way through a stretch for one stream that comes by road `from` and leaves by road `to`.
+data Movement { from: Int, to: Int, ways: List<List<Leg>> }
+
+fn movements(road: Road, first: Size, last: Size) -> List<Movement> {
+  ends = destinations(road, last)
+  sources(road, first).flat_map(from => ends.map(to => {
+    Movement { from: from.road, to: to.road, ways: ways(road, first, last, from.lanes, to.lanes) }
+  }))
 }
 
 // Two drivers who come into a stretch by different roads, and leave by different ones, must meet.
 // This doesn't ask which of those roads are ramps.
 pub fn has_forced_meeting(road: Road, first: Size, last: Size) -> Bool {
-  var movements = List<(Int, Int, List<List<Leg>>)>()
-  for from, starts in sources(road.joints[first - 1]) {
-    for to, ends in destinations(road.joints[last]) {
-      movements.push((from, to, ways(road, first, last, starts, ends)))
-    }
-  }
-
-  movements.any(one => {
-    movements.any(other => one.0 < other.0 and one.1 != other.1 and all_meet(one.2, other.2))
-  })
+  all = movements(road, first, last)
+  all.any(one => all.any(other => {
+    one.from < other.from and one.to != other.to and all_meet(one.ways, other.ways)
+  }))
 }
 
 pub data PlainWeave { first: Int, last: Int, label: Text }
 
-// Sources and destinations are numbered as they're listed above, so 0 is the highway.
 fn is_weave(road: Road, first: Size, last: Size, entrance: Int, exit: Int) -> Bool {
-  starts = sources(road.joints[first - 1])
-  ends = destinations(road.joints[last])
-  for from in 0..starts.size {
-    for to in 0..ends.size {
-      if from == entrance or to == exit { continue }
-      entering = ways(road, first, last, starts[entrance], ends[to])
-      if all_meet(entering, ways(road, first, last, starts[from], ends[exit])) { return true }
+  all = movements(road, first, last)
+  all.filter(one => one.from == entrance).any(one => all.any(other => {
+    is_rival = if one.to == exit {
+      other.from == 0 and other.to == 0
+    } else {
+      other.from != entrance and other.to == exit
     }
-  }
 
-  through = ways(road, first, last, starts[0], ends[0])
-  all_meet(ways(road, first, last, starts[entrance], ends[exit]), through)
+    is_rival and all_meet(one.ways, other.ways)
+  }))
 }
 
 pub fn weaves(road: Road, longest: Int) -> List<PlainWeave> {

@@ -35,6 +35,33 @@ pub fn random_sketch(seed: u64) -> Sketch {
   sketch
 }
 
+// Returns a plan with an entrance just before the middle one of five sections, and an exit just
+// after it. Bridges are common here, and so are lanes that are cut off from an end of the highway.
+pub fn random_interchange(seed: u64) -> Sketch {
+  var rng = random.new(seed)
+  lanes: List<Text> = ["a", "b", "c", "d"]
+  sections = List.filled_by(5, at => {
+    kinds: List<Text> = if at == 2 { [":", ":", ":", "|"] } else { [":", "|", "||"] }
+    Stretch { name: "S{at}", length: 300, lanes, markings: pick(edit rng, kinds, 3) }
+  })
+
+  var sketch = Sketch { sections, joints: [] }
+  for at in 0..4 {
+    count = 2 + rng.below(2)
+    through = rng.sample(lanes, count).sorted()
+    sketch.joints.push([Link { kind: :feed, from: through, to: through }])
+    if at is 1 | 2 {
+      kind: LinkKind = if at == 1 { :entrance } else { :exit }
+      side = if rng.below(2) == 0 { "left" } else { "right" }
+      sketch.joints[at].push(sketches.ramp(kind, side, "R", pick(edit rng, lanes, 1), 1))
+      sketch.joints[at].push(random_feed(edit rng, sketch, at, 1, 2))
+      if sketch.has_repeat(at) { _ = sketch.joints[at].pop() }
+    }
+  }
+
+  sketch
+}
+
 // Pairs every start with every end, even one that comes before it.
 pub fn every_errand(sketch: Sketch) -> List<Errand> {
   sketch.ends(:entrance).flat_map(from => sketch.ends(:exit).map(to => Errand { from, to }))

@@ -1,6 +1,8 @@
 import ./models
 import ./plan
+import ./routing { Leg }
 import ./samples
+import ./sketches { End, Errand, Sketch }
 
 // Puts a section of 400 m, with these lanes and connections, between two with lanes a and b.
 fn kinds(entering: Str, lanes: Str, leaving: Str, longest: Metres = 600) -> List<Text> {
@@ -141,9 +143,16 @@ test "traffic weaves on a collector road that never leads back to the highway" {
 }
 
 // Many random roads have no weave, so each run tries a batch of them.
+fn random_roads(seed: u64) -> List<Road> {
+  List.filled_by(20, extra => samples.random_road(seed +% u64(extra))) + interchanges(seed)
+}
+
+fn interchanges(seed: u64) -> List<Road> {
+  List.filled_by(5, extra => plan.parse(samples.random_interchange(seed +% u64(extra)).text()).road)
+}
+
 test "the weaves are those where every pair of permitted ways meets" (seed: u64) {
-  for extra in 0..u64(20) {
-    road = samples.random_road(seed +% extra)
+  for road in random_roads(seed) {
     found =
       find_weaves(road, 800).map(weave => (Int(weave.first), Int(weave.last), weave.summary()))
     expect found == models.weaves(road, 800).map(weave => (weave.first, weave.last, weave.label))
@@ -151,13 +160,35 @@ test "the weaves are those where every pair of permitted ways meets" (seed: u64)
 }
 
 test "a stretch has a weave exactly if some two streams of traffic can't keep apart" (seed: u64) {
-  for extra in 0..u64(20) {
-    road = samples.random_road(seed +% extra)
+  for road in random_roads(seed) {
     weaves = find_weaves(road, 10_000)
     for first in 1..road.joints.size {
       for last in first..road.joints.size {
         expect weaves.any(weave => weave.first == first and weave.last == last)
           == models.has_forced_meeting(road, first, last)
+      }
+    }
+  }
+}
+
+// Lists the ways through an interchange's middle section that a whole journey can take.
+fn ways_through_middle(sketch: Sketch, road: Road, from: End, to: End) -> List<List<Leg>> {
+  trip = models.trip_of(sketch, Errand { from, to })
+  middles = Set.of(models.every_way(road, trip).map(legs => legs[2 - trip.first])).keys()
+  middles.map(leg => List.filled(1, leg))
+}
+
+// This follows drivers along the whole highway, and knows nothing of the rule for a weave.
+test "no two whole journeys have to cross between two ramps with no weave to warn of it" (
+  seed: u64,
+) {
+  for extra in 0..u64(5) {
+    sketch = samples.random_interchange(seed +% extra)
+    road = plan.parse(sketch.text()).road
+    for (one, other) in [(End.highway, End.ramp("R")), (End.ramp("R"), End.highway)] {
+      entering = ways_through_middle(sketch, road, :ramp("R"), one)
+      if models.all_meet(entering, ways_through_middle(sketch, road, :highway, other)) {
+        expect find_weaves(road, 600).size == 1
       }
     }
   }
