@@ -1,7 +1,6 @@
 # Notes
 
 ## Open questions about the spec
-- **How far must traffic go on, to count as staying on?** Only past the exit in question. So a bridge that avoids the crossing takes a weave away, even if it only leads to a later exit. The alternative is to ask for a way to the highway's end.
 - **Should a solid line go on along a taper?** It doesn't, so the picture has a gap in the line where a lane opens or ends behind one. No journey uses that gap.
 - **How should a road with many journeys be shown?** Each is drawn in full. If more than nine need tracks side by side, their lines overlap, all along the road. With a journey from each entrance, the file also grows with the square of the road's length, to 113 MB for 2,000 sections and 1,000 entrances. The alternative is to end a journey's line where it joins another's.
 
@@ -23,9 +22,10 @@
 - An entrance and an exit on the same side, between the same two sections, always cross, so one needs a bridge.
 - Two bridges on the same level can't cross each other.
 - A weave is named for an entrance and an exit. Either the entrance's traffic, going anywhere else, must cross the exit's, coming from anywhere else, or traffic from the one to the other must cross the through traffic. "Anywhere else" is the highway, or another ramp between the same two sections. Having to share a lane counts as crossing.
+- Drivers who stay on the highway are tried twice: all of them, and only those with a permitted way on to the last section. Drivers who arrive along it are too: all, and only those who had a permitted way from the first section. Any combination that must cross is a weave, listed once.
 - A weave is short if it's 600 m or less from the entrance to the exit, unless `--short` gives another length.
 - Ramps on opposite sides make a two-sided weave. That goes by where they lie, and not by the lanes that they meet, so an entrance on the right that's bridged to the left lane makes a plain weave with an exit on the right.
-- A weave can span several sections, and its length is their sum. There's none if solid lines make one of the two crossing movements impossible, or if a bridge lets them stay apart.
+- A weave can span several sections, and its length is their sum. There's none if solid lines make one of the two crossing movements impossible, or if a bridge lets them stay apart in every combination.
 - Every section after the first needs a feed, and no connection can come before the first section or after the last.
 - A connection can't be listed twice. Names are unique among a section's lanes, among the entrances and among the exits, and no lane is called `to` or `bridge`.
 - A length is a whole number of metres up to a billion, and a bridge's level is at most 255.

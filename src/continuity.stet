@@ -92,6 +92,24 @@ pub fn survey(road: Road) -> List<List<Prospect>> {
   prospects
 }
 
+// Says for each lane of each section whether a permitted way leads there from the first section.
+pub fn reached_from_start(road: Road) -> List<List<Bool>> {
+  var reached: List<List<Bool>> = [List.filled(road.sections[0].lanes.size, true)]
+  for at, joint in road.joints {
+    section = road.sections[at + 1]
+    var lanes = List.filled(section.lanes.size, false)
+    for feed in joint.feeds {
+      if not reached[at][feed.from] or lanes[feed.to] { continue }
+      (left, right) = routing.reach(section, feed.to)
+      for lane in left..=right { lanes[lane] = true }
+    }
+
+    reached.push(lanes)
+  }
+
+  reached
+}
+
 fn is_fed_by_through_lane(joint: Joint, before: [Prospect], lane: Int) -> Bool {
   joint.feeds.any(feed => feed.to == lane and before[feed.from].is_through)
 }

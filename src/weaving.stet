@@ -5,6 +5,10 @@
 // stays on or takes a second exit there. They must cross if each has a permitted way, but no two
 // such ways keep them apart. Drivers are apart as long as they're in different lanes and only swap
 // sides at a joint, where that takes a bridge.
+//
+// A bridge may only help those who use another ramp further up or down the road. So a driver on the
+// highway is also tried as one who came from its first section, or who is bound for its last.
+import ./continuity
 import ./names { among_words }
 import ./road { Joint, Metres, Ramp, Road, Section }
 import ./routing
@@ -77,33 +81,64 @@ fn Drivers.must_cross(self, for_entering: [Int], for_other: [Int]) -> Bool {
     and not for_entering.any(lane => for_other.any(other => @can_be_apart(lane, other)))
 }
 
-// Returns the lanes of each other road into the section that `ramp` enters, or out of the one that
-// it leaves. The highway comes first.
-fn alternatives(joint: Joint, ramp: Ramp) -> List<List<Int>> {
-  var all: List<List<Int>> = [
-    joint.feeds.map(feed => if ramp.kind is :entrance { feed.to } else { feed.from }),
-  ]
-  for other in joint.ramps {
-    if other.kind == ramp.kind and other != ramp { all.push(other.highway_lanes()) }
-  }
+// The lanes by which the highway's own traffic leaves the section before a joint, and enters the
+// one after it. Each has a list for all of that traffic, and a second if fewer lanes serve those
+// who are bound for the last section, or who came from the first.
+data Highway { staying: List<List<Int>>, arriving: List<List<Int>> }
 
-  all
+// Returns the highway's traffic at each joint.
+fn highway_traffic(road: Road) -> List<Highway> {
+  prospects = continuity.survey(road)
+  reached = continuity.reached_from_start(road)
+  List.filled_by(road.joints.size, at => {
+    feeds = road.joints[at].feeds
+    to_end = feeds.filter(feed => prospects[at + 1][feed.to].changes is not none)
+    from_start = feeds.filter(feed => reached[at][feed.from])
+    var highway = Highway {
+      staying: [feeds.map(feed => feed.from)],
+      arriving: [feeds.map(feed => feed.to)],
+    }
+
+    _ = highway.staying.push_unique(to_end.map(feed => feed.from))
+    _ = highway.arriving.push_unique(from_start.map(feed => feed.to))
+    highway
+  })
 }
 
-// `pairs` has the entering driver with one from each of the entrance's alternatives.
-fn is_weave(pairs: [Drivers], exit: Ramp, joint: Joint) -> Bool {
+// Returns the lanes of each other entrance at the joint, or of each other exit.
+fn other_ramps(joint: Joint, ramp: Ramp) -> List<List<Int>> {
+  others = joint.ramps.filter(other => other.kind == ramp.kind and other != ramp)
+  others.map(other => other.highway_lanes())
+}
+
+// `pairs` has the entering driver with one from each other origin, and `highway_pairs` has those of
+// them in which the other comes along the highway.
+fn is_weave(
+  pairs: [Drivers],
+  highway_pairs: [Drivers],
+  exit: Ramp,
+  joint: Joint,
+  staying: [List<Int>],
+) -> Bool {
   leaving = exit.highway_lanes()
-  onward = alternatives(joint, exit)
+  onward = staying + other_ramps(joint, exit)
 
   // Either the other driver takes the exit, or the entering one does, across the through traffic.
   pairs.any(drivers => onward.any(lanes => drivers.must_cross(lanes, leaving)))
-    or pairs[0].must_cross(leaving, onward[0])
+    or highway_pairs.any(drivers => staying.any(lanes => drivers.must_cross(leaving, lanes)))
 }
 
 // Returns the weaves that begin at `entrance`, which leads into section `first`.
-fn weaves_from(road: Road, entrance: Ramp, first: Size, longest: Metres) -> List<Weave> {
+fn weaves_from(
+  road: Road,
+  highway: [Highway],
+  entrance: Ramp,
+  first: Size,
+  longest: Metres,
+) -> List<Weave> {
   var weaves = List<Weave>(), length = 0
-  var pairs = alternatives(road.joints[first - 1], entrance).map(lanes => {
+  arriving = highway[first - 1].arriving
+  var pairs = (arriving + other_ramps(road.joints[first - 1], entrance)).map(lanes => {
     Drivers.arriving(road.sections[first], entrance.highway_lanes(), lanes)
   })
 
@@ -113,7 +148,8 @@ fn weaves_from(road: Road, entrance: Ramp, first: Size, longest: Metres) -> List
 
     joint = road.joints[last]
     for exit in joint.ramps {
-      if exit.kind is :exit and is_weave(pairs, exit, joint) {
+      if exit.kind is :exit
+          and is_weave(pairs, pairs[..arriving.size], exit, joint, highway[last].staying) {
         weaves.push(Weave { entrance, exit, first, last, length })
       }
     }
@@ -126,10 +162,13 @@ fn weaves_from(road: Road, entrance: Ramp, first: Size, longest: Metres) -> List
 
 // Returns the weaves that are no longer than `longest`, in the order of their entrances.
 pub fn find_weaves(road: Road, longest: Metres) -> List<Weave> {
+  highway = highway_traffic(road)
   var weaves = List<Weave>()
   for at, joint in road.joints {
     for ramp in joint.ramps {
-      if ramp.kind is :entrance { weaves.append(weaves_from(road, ramp, at + 1, longest)) }
+      if ramp.kind is :entrance {
+        weaves.append(weaves_from(road, highway, ramp, at + 1, longest))
+      }
     }
   }
 
