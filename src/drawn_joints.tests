@@ -166,6 +166,34 @@ test "a line goes on through a joint, and is solid if it's solid at either end" 
   })
 }
 
+fn classes_along(drawing: Drawing, edge: Sweep) -> Text {
+  drawing.lines.filter(line => line.sweep == edge).map(line => line.class).join(" and ")
+}
+
+test "the lines beside a car-pool lane and a bus lane have no gaps where lanes open and end" {
+  drawing = drawings.of_plan("""
+    section "A" 500m hov | a : b
+    feed hov b
+    section "B" 500m hov | b
+    feed hov b
+    section "C" 500m hov | a : b | bus
+    feed hov a b
+    section "D" 500m hov : a : b
+    feed hov b
+    section "E" 500m hov : b
+    """)
+
+  // Lane hov runs straight through the five sections and the four joints.
+  hov = drawing.lanes(0)[0].rect()
+  pieces = drawing.bands.filter(band => band.top.start == hov.top).sorted_by(band => band.top.left)
+  expect pieces.map(band => classes_along(drawing, band.bottom))
+    == List<Text>.filled(6, "solid") + List<Text>.filled(3, "dashed")
+
+  bus = drawing.lanes(2)[3]
+  tapers = drawing.bands.filter(band => continues(band, bus) or continues(bus, band))
+  expect tapers.map(taper => classes_along(drawing, taper.top)) == ["solid", "solid"]
+}
+
 // `drop` is how far down the page it ends, from where it starts.
 data Feed { from: Int, to: Int, drop: Int, is_through: Bool }
 
