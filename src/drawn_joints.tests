@@ -150,7 +150,41 @@ fn line_between(sketch: Sketch, at: Int, left: Wire, right: Wire) -> Text? {
   if ends.has("|") { "solid" } else { "dashed" }
 }
 
-test "a line goes on through a joint, and is solid if it's solid at either end" (seed: u64) {
+// Some traffic on the ground goes from one side of `edge` to the other.
+fn is_driven_across(drawing: Drawing, edge: Sweep) -> Bool {
+  drawing.bands.any(band => {
+    band.layer == 0
+      and (band.top.left, band.top.right) == (edge.left, edge.right)
+      and not is_taper(band)
+      and (band.top.start + 24 - edge.start) * (band.top.end + 24 - edge.end) < 0
+  })
+}
+
+// Returns the lines beside the lanes that end at joint `at` if `is_ending`, and otherwise beside
+// those that open there.
+fn taper_lines(sketch: Sketch, drawing: Drawing, at: Int, is_ending: Bool) -> List<(Sweep, Text)> {
+  section = sketch.sections[if is_ending { at } else { at + 1 }]
+  wires = section.lanes.map(lane => {
+    sketch.wires(at).filter(wire => lane == if is_ending { wire.from } else { wire.to })
+  })
+
+  var lines = List<(Sweep, Text)>()
+  for left, marking in section.markings {
+    if marking == "||" or wires[left].is_empty() == wires[left + 1].is_empty() { continue }
+    on_ground = (wires[left] + wires[left + 1]).filter(wire => wire.level == 0)
+    courses = on_ground.map(wire => drawing.course(sketch, at, wire))
+    edges = courses.map(course => if wires[left].is_empty() { course.top } else { course.bottom })
+    for edge in edges.filter(each => not is_driven_across(drawing, each)) {
+      lines.push((edge, if marking == "|" { "solid" } else { "dashed" }))
+    }
+  }
+
+  lines
+}
+
+test "a line goes on through a joint or along a taper, solid if it's solid at either end" (
+  seed: u64,
+) {
   for_each_joint(seed, (sketch, drawing, at) => {
     var expected = Set<(Sweep, Text, Int)>()
     for left in sketch.wires(at) {
@@ -161,8 +195,35 @@ test "a line goes on through a joint, and is solid if it's solid at either end" 
       }
     }
 
+    beside = taper_lines(sketch, drawing, at, true) + taper_lines(sketch, drawing, at, false)
+    for (edge, class) in beside {
+      if class == "solid" or not beside.has((edge, "solid")) { _ = expected.add((edge, class, 0)) }
+    }
+
     lines = drawing.lines.filter(line => line.sweep.spans(drawing.joint(at)))
     expect Set.of(lines.map(line => (line.sweep, line.class, line.layer))) == expected
+    expect lines.size == expected.size
+  })
+}
+
+// This looks at the picture alone.
+test "a solid line between two lanes goes on as far as they touch, unless traffic crosses it" (
+  seed: u64,
+) {
+  for_each_joint(seed, (_, drawing, at) => {
+    solid = drawing.lines.filter(line => line.class == "solid" and line.layer == 0)
+    ground = bands_in(drawing, drawing.joint(at)).filter(band => band.layer == 0)
+    for above in ground {
+      edge = above.bottom
+      for below in ground.filter(band => band.top == edge) {
+        if (is_taper(above) and is_taper(below)) or is_driven_across(drawing, edge) { continue }
+        is_solid_before = above.top.start < edge.start < below.bottom.start
+          and solid.any(line => (line.sweep.right, line.sweep.end) == (edge.left, edge.start))
+        is_solid_after = above.top.end < edge.end < below.bottom.end
+          and solid.any(line => (line.sweep.left, line.sweep.start) == (edge.right, edge.end))
+        if is_solid_before or is_solid_after { expect solid.any(line => line.sweep == edge) }
+      }
+    }
   })
 }
 
