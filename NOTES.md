@@ -1,13 +1,12 @@
 # Notes
 
 ## Open questions about the spec
-- **Should a solid line go on along a taper?** It doesn't, so the picture has a gap in the line where a lane opens or ends behind one. No journey uses that gap.
 - **How should a road with many journeys be shown?** Each is drawn in full. If more than nine need tracks side by side, their lines overlap, all along the road. With a journey from each entrance, the file also grows with the square of the road's length, to 113 MB for 2,000 sections and 1,000 entrances. The alternative is to end a journey's line where it joins another's.
 
 ## Rules that must always hold
 1. My lanes are drawn in the left-to-right order that I gave them.
 2. A plan whose connections cross without a declared bridge is refused, and no plan is refused for a crossing that it doesn't have.
-3. A journey only follows connections that I listed, and never crosses a solid line.
+3. A journey only follows connections that I listed, and never crosses a solid line, in the plan or in the picture.
 4. No permitted way has fewer lane changes than the journey that's shown, and a journey is only called impossible if there's no permitted way.
 5. No other sideways offsets would put fewer bends in the through lanes.
 6. Every short stretch where entering and exiting traffic must cross is highlighted, and no other is.
@@ -33,5 +32,7 @@
 - A name in a right-to-left script, such as Hebrew, has the invisible marks U+2068 and U+2069 around it where it could turn an arrow or a number around, in the report too.
 - A line ends with LF or CR LF. Any other kind of line break between two pieces of text is refused.
 - The line between two lanes that run side by side from one section to the next is drawn solid if it's solid in either. There's no line if a strip of land parts them in either, or if a feed on their level leads from one to the other.
+- Where a lane opens or ends beside one that carries on at ground level, even as a ramp, the line between them runs along the taper, solid or dashed as in the section that has both. It's only left out where lanes on the ground merge or fork across it. There's none between two lanes that both open or both end.
+- That line keeps to the edge of the lane that carries on, even if the taper leans the other way. If one lane ends and another opens along the same edge, it's solid if either's line is.
 - A section's width grows with the square root of its length, and with what has to be written in it.
 - `-o` never replaces the plan. A pipe hides where the plan came from, so then `-o` won't replace any file that holds a valid plan. A refused plan leaves an earlier output alone.

@@ -46,6 +46,7 @@ pub fn pave(study: Study, page: Layout) -> Pavement {
 
     pavement.add_tapers(study, page, at)
     pavement.mark_joint(study.road, page, at)
+    pavement.mark_tapers(study.road, page, at)
   }
 
   pavement
@@ -145,4 +146,40 @@ fn Pavement.mark_joint(edit self, road: Road, page: Layout, at: Int) {
     if lines.has(Line.divider) { continue }
     @add_marking(connecting(page, at, each), lines.has(Line.solid), each.level)
   }
+}
+
+// Carries a line along each edge of a connection on the ground where the lane beside it ends or
+// opens, unless another one merges or forks across that edge. If one lane ends there and another
+// opens, it's solid if either's line is.
+fn Pavement.mark_tapers(edit self, road: Road, page: Layout, at: Int) {
+  all = road.joints[at].connections()
+  ground = all.filter(each => each.level == 0)
+  starts = all.map(each => each.from)
+  ends = all.map(each => each.to)
+  for each in ground {
+    for side in [-1, 1] {
+      lines = [
+        line_to_taper(road.sections[at], starts, each.from, side),
+        line_to_taper(road.sections[at + 1], ends, each.to, side),
+      ]
+      if not (lines.has(Line.solid) or lines.has(Line.dashed)) { continue }
+
+      is_crossed = ground.any(other => {
+        (other.from == each.from and (other.to - each.to).sign() == side)
+          or (other.to == each.to and (other.from - each.from).sign() == side)
+      })
+
+      if is_crossed { continue }
+      curve = connecting(page, at, each).moved(side * half_lane)
+      @markings.push(Marking { curve, is_solid: lines.has(Line.solid), level: 0 })
+    }
+  }
+}
+
+// Returns what lies between `place` and the lane beside it, if that one isn't `connected`. `side`
+// is
+// -1 for the left, and 1 for the right.
+fn line_to_taper(section: Section, connected: [Int], place: Int, side: Int) -> Line? {
+  if connected.has(place + side) { return none }
+  section.lines.get(min(place, place + side))
 }
