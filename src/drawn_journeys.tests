@@ -199,3 +199,25 @@ test "a hundred journeys in one lane all stay inside it" {
     sweep => sweep.start == sweep.end and lane.top + 4 < sweep.end < lane.bottom - 4
   )
 }
+
+// Returns a road of three lanes. Each entrance adds a fourth, which leaves at the next exit.
+fn ordinary_road(entrances: Int) -> Text {
+  var text = "section \"S0\" 900m a : b : c\n"
+  for n in 1..=entrances {
+    text.add("""
+      feed a b c
+      entrance right "On {n}" to x
+      section "W{n}" 700m a : b : c : x
+      feed a b c
+      exit right "Off {n}" from x
+      section "S{n}" 400m a : b : c
+
+      """)
+  }
+
+  text
+}
+
+test "three arrowheads reach the end of a road of three lanes and twelve entrances" {
+  expect drawings.of_plan(ordinary_road(12)).all("polygon", "mark").size == 3
+}
