@@ -9,11 +9,13 @@ import ./sketches { Sketch, Wire }
 import ./study { Study }
 
 // `group` is the class of the <g> around it. `layer` counts the levels begun before it, less one.
-// `order` is its place in the file, and a later element hides an earlier one.
+// `order` is its place in the file, and a later element hides an earlier one. `after` is the text
+// that follows its closing tag.
 pub data Element {
   tag: Text,
   attributes: Map<Text, Text>,
   text: Text,
+  after: Text = "",
   group: Text,
   layer: Int,
   order: Int,
@@ -74,6 +76,7 @@ fn read_elements(svg: Str) -> List<Element> {
     (inside, some(text)) = piece.cut('>') else panic("a tag isn't closed")
     if inside.strip_prefix("/") is some(closed) {
       if open.pop()?.tag != closed { panic("</{closed}> closes nothing") }
+      if edit elements.last_where(each => each.tag == closed) is some(last) { last.after = text }
       continue
     }
 

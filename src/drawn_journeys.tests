@@ -1,13 +1,17 @@
-// Follows each journey across the SVG, from its number to its arrowhead.
+// Follows each journey across the SVG, from its number to an arrowhead.
 import ./drawings { Drawing, Element, Rect, Sweep }
 import ./models
+import ./picture
 import ./plan
 import ./routing { Leg }
 import ./samples
 import ./sketches { End, Errand, LinkKind, Sketch, Stretch }
+import ./study { Study }
 
 data Piece { sweep: Sweep, layer: Int, colour: Text }
-data Trace { number: Int, colour: Text, pieces: List<Piece> }
+
+// One journey's own line. If it ends at a dot, `host` is the number of the one that it runs into.
+data Trace { number: Int, colour: Text, pieces: List<Piece>, host: Int? = none }
 
 // The legend has marks too, but it's below the road.
 fn is_on_road(drawing: Drawing, y: Int) -> Bool { y < drawing.columns[0].bottom }
@@ -20,7 +24,7 @@ fn traces(drawing: Drawing) -> List<Trace> {
 
   var found = List<Trace>()
   for i, badge in drawing.elements {
-    if badge.tag != "circle" or not is_on_road(drawing, badge.number("cy")) { continue }
+    if not badge.is_a("circle", "mark") or not is_on_road(drawing, badge.number("cy")) { continue }
     colour = badge.get("fill")
     var pieces = List<Piece>(), reached = (badge.number("cx"), badge.number("cy"))
     while loose.find_where(
@@ -32,13 +36,42 @@ fn traces(drawing: Drawing) -> List<Trace> {
       pieces.push(piece)
     }
 
-    expect marks(drawing, "mark", colour).has((reached.0 - 2, reached.1))
-    found.push(Trace { number: drawings.to_number(drawing.elements[i + 1].text), colour, pieces })
+    host = found.first_where(other => {
+      other.pieces.any(piece => (piece.sweep.left, piece.sweep.start) == reached)
+    })?.number
+
+    if host is none {
+      expect marks(drawing, "mark", colour).has((reached.0 - 2, reached.1))
+    } else {
+      expect dots(drawing).any(dot => {
+        dot.get("fill") == colour and (dot.number("cx"), dot.number("cy")) == reached
+      })
+    }
+
+    number = drawings.to_number(drawing.elements[i + 1].text)
+    found.push(Trace { number, colour, pieces, host })
   }
 
   expect loose.is_empty()
+  expect drawing.all("polygon", "mark").size == found.count(trace => trace.host is none)
+  expect dots(drawing).size == found.count(trace => trace.host is not none)
   found
 }
+
+fn dots(drawing: Drawing) -> List<Element> {
+  drawing.all("circle", "mark join").filter(dot => is_on_road(drawing, dot.number("cy")))
+}
+
+// Follows a journey along its own line, and then along those that it joins.
+fn followed(all: [Trace], trace: Trace) -> Trace {
+  host = all.first_where(each => each.number == trace.host) else return trace
+  joined_at = trace.pieces[trace.pieces.size - 1].sweep.right
+  rest = followed(all, host).pieces.filter(piece => piece.sweep.left >= joined_at)
+  Trace { ..trace, pieces: trace.pieces + rest, host: none }
+}
+
+// Most random plans list their journeys, so this adds one that has the usual ones.
+fn with_usual(batch: [Sketch]) -> List<Sketch> { batch + [Sketch { ..batch[0], errands: [] }] }
 
 // Returns where each arrowhead or diamond of one colour is, by the middle of its upright line.
 fn marks(drawing: Drawing, class: Str, colour: Str) -> List<(Int, Int)> {
@@ -97,11 +130,14 @@ fn expect_ends(sketch: Sketch, drawing: Drawing, errand: Errand, trace: Trace) {
   }
 }
 
-test "each journey that has a way is drawn along the best one, between its ends" (seed: u64) {
-  for sketch in samples.batch(seed) {
+test "each journey that has a way can be followed along the best one, between its ends" (
+  seed: u64,
+) {
+  for sketch in with_usual(samples.batch(seed)) {
     drawing = drawings.of(sketch)
     road = plan.parse(sketch.text()).road
-    var remaining = traces(drawing)
+    all = traces(drawing)
+    var remaining = all.map(trace => followed(all, trace))
     for index, errand in sketch.journeys() {
       trip = models.trip_of(sketch, errand)
       legs = models.chosen_way(road, trip) else continue
@@ -126,7 +162,7 @@ fn touches(piece: Sweep, line: Sweep) -> Bool {
 
 // This looks at the picture alone, and not at the plan or the way that was found.
 test "a journey keeps to the pavement, and only crosses dashed lines, at a diamond" (seed: u64) {
-  for sketch in samples.batch(seed) {
+  for sketch in with_usual(samples.batch(seed)) {
     drawing = drawings.of(sketch)
     var diamonds = 0
     for trace in traces(drawing) {
@@ -174,6 +210,45 @@ test "the legend gives each journey's number, colour, ends and lane changes" (se
   for trace in traces(drawing) { expect trace.colour == badges[trace.number - 1].get("fill") }
 }
 
+// Returns what the legend says after each journey's lane changes.
+fn legend_endings(drawing: Drawing) -> List<Text> {
+  drawing.elements.filter(each => each.tag == "tspan").map(each => each.after)
+}
+
+test "a usual journey ends where it first enters a lane with a lower one, and says so" (seed: u64) {
+  for sketch in with_usual(samples.batch(seed)) {
+    drawing = drawings.of(sketch)
+    joins = models.joins(sketch, plan.parse(sketch.text()).road)
+    expect legend_endings(drawing)
+      == joins.map(join => join.map(found => ", joins {found.number}") else "")
+    for trace in traces(drawing) {
+      expect trace.host == joins[trace.number - 1]?.number
+      if joins[trace.number - 1] is some(join) {
+        expect trace.pieces.last()?.sweep.right == drawing.columns[join.at].left
+      }
+    }
+  }
+}
+
+// This looks at the picture alone.
+test "however many usual journeys there are, a lane carries one line into a section" (seed: u64) {
+  for sketch in samples.batch(seed) {
+    drawing = drawings.of(Sketch { ..sketch, errands: [] })
+    sweeps = drawing.all("path", "journey").flat_map(path => path.sweeps())
+    for at, column in drawing.columns {
+      for lane in drawing.lanes(at).map(band => band.rect()) {
+        expect sweeps.count(
+          sweep => sweep.left == lane.left and lane.top < sweep.start < lane.bottom
+        ) <= 1
+      }
+
+      leaving =
+        sweeps.filter(sweep => sweep.left == column.right).map(sweep => sweep.start).sorted()
+      for i in 1..leaving.size { expect leaving[i - 1] + 3 <= leaving[i] }
+    }
+  }
+}
+
 test "up to nine journeys never hide each other where they run side by side" (seed: u64) {
   for sketch in samples.batch(seed) {
     drawing = drawings.of(Sketch { ..sketch, errands: sketch.journeys().first_items(9) })
@@ -219,5 +294,34 @@ fn ordinary_road(entrances: Int) -> Text {
 }
 
 test "three arrowheads reach the end of a road of three lanes and twelve entrances" {
-  expect drawings.of_plan(ordinary_road(12)).all("polygon", "mark").size == 3
+  drawing = drawings.of_plan(ordinary_road(12))
+  expect drawing.all("polygon", "mark").size == 3
+  expect traces(drawing)[3..].map(trace => trace.host else 0) == List.filled(12, 3)
+  expect legend_endings(drawing)[3..] == List<Text>.filled(12, ", joins 3")
+}
+
+test "a journey can join one that joins another, and each keeps its whole count" {
+  drawing = drawings.of_plan("""
+    section "A" 900m a : b : c
+    feed a b c
+    entrance right "Mill" to x
+    section "B" 700m a : b : c : x
+    feed a b c
+    section "C" 800m a : b : c
+    feed a b
+    section "D" 500m a : b
+    feed a b
+    section "E" 500m a : b
+    """)
+  expect dots(drawing).map(dot => dot.number("cx"))
+    == [drawing.columns[3].left, drawing.columns[2].left]
+  expect drawing.all("tspan", "heading").map(count => count.text + count.after)
+    == ["no lane changes", "no lane changes", "1 lane change, joins 2", "2 lane changes, joins 3"]
+  expect drawing.all("polygon", "mark change").size == 2 + 1  // The key has one too.
+}
+
+test "a road that's twice as long makes a picture that's about twice as large" {
+  [short, long] = [50, 100].map(n => picture.draw(Study(plan.parse(ordinary_road(n)), 600)).size)
+    else panic("there are two roads")
+  expect long * 10 < short * 21
 }

@@ -52,6 +52,28 @@ pub fn trip_of(sketch: Sketch, errand: Errand) -> Trip {
   }
 }
 
+// The section at whose start a journey's line ends, and the number of the journey that it runs into.
+pub data PlainJoin { at: Int, number: Int }
+
+// Returns the join of each of a plan's journeys, if it has one.
+pub fn joins(sketch: Sketch, road: Road) -> List<PlainJoin?> {
+  entered = sketch.journeys().map(errand => {
+    trip = trip_of(sketch, errand)
+    way = chosen_way(road, trip)
+    List.filled_by(road.sections.size, at => way?.get(at - trip.first)?.enter)
+  })
+
+  List.filled_by(entered.size, index => {
+    if not sketch.errands.is_empty() { return none }
+    for at, lane in entered[index] {
+      lower = entered[..index].find_where(other => lane is not none and other[at] == lane)
+      if lower is some(found) { return PlainJoin { at, number: found + 1 } }
+    }
+
+    none
+  })
+}
+
 pub fn summary(way: List<Leg>?) -> Text {
   match way.map(legs => lines_crossed(legs)) {
     none => "no permitted way"

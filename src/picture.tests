@@ -117,6 +117,7 @@ test "the key shows each meaning beside the class that's drawn for it" {
     ("stranded", "No permitted way to the end"),
     ("solid", "Solid line, never crossed"),
     ("mark change", "A journey changes lanes"),
+    ("mark join", "A journey joins another and follows it"),
     ("weave", "Short section where traffic must cross"),
   )
   at = elements.find_where(element => element.text == meaning) else panic("it's in the key")

@@ -20,5 +20,7 @@ awk 'BEGIN {
 
 "$PROGRAM" plan -o picture.svg
 [ "$(grep -c "class='journey'" picture.svg)" = 1008 ]
+[ "$(grep -c ', joins 8<' picture.svg)" = 1000 ]
+[ "$(wc -c < picture.svg)" -lt 20000000 ]
 [ "$(grep -c 'class="weave"' picture.svg)" = 999 ]
 [ "$(tail -n 1 picture.svg)" = '</svg>' ]
