@@ -1,7 +1,7 @@
 # Notes
 
 ## Open questions about the spec
-- **How should a road with many journeys be shown?** Each is drawn in full. If more than nine need tracks side by side, their lines overlap, all along the road. With a journey from each entrance, the file also grows with the square of the road's length, to 113 MB for 2,000 sections and 1,000 entrances. The alternative is to end a journey's line where it joins another's.
+None.
 
 ## Rules that must always hold
 1. My lanes are drawn in the left-to-right order that I gave them.
@@ -10,6 +10,7 @@
 4. No permitted way has fewer lane changes than the journey that's shown, and a journey is only called impossible if there's no permitted way.
 5. No other sideways offsets would put fewer bends in the through lanes.
 6. Every short stretch where entering and exiting traffic must cross is highlighted, and no other is.
+7. I can follow each journey that has a way, along its own line and those that it joins, and I pass exactly its lane changes.
 
 ## Other rules
 - Following a feed is never a lane change, even at a fork or a merge. Lanes are only changed within a section.
@@ -17,6 +18,9 @@
 - A through lane is one that a driver can use from the first section to the last with no lane change.
 - Of equally good ways, a journey starts in the leftmost lane, takes the left branch of a fork, and changes as few lanes in each section as it can, so a change shows in the last section that allows it. Of two lanes that are as near, it takes the left one.
 - A journey with no permitted way is a finding and not a mistake. It's listed but not drawn, and the exit code is 0.
+- A usual journey's line ends where it first enters a section in the same lane as a lower-numbered one. It runs into the line of the lowest such journey, at a dot in its own colour, and has no diamonds or arrowhead beyond that. The legend keeps its whole count, and adds "joins 3". The report doesn't mention joins.
+- A bridge that comes down in the same lane hides the last of a joining line, but never its dot. Journeys that join at the same place have their dots on top of each other.
+- Journeys that a plan lists are drawn in full. If more than nine need tracks side by side, their lines overlap.
 - If two offsets bend as many through lanes, the one that bends fewer lanes of any kind wins, and then the one that keeps the leftmost feed straight.
 - An entrance and an exit on the same side, between the same two sections, always cross, so one needs a bridge.
 - Two bridges on the same level can't cross each other.

@@ -184,7 +184,7 @@ fn section_width(study: Study, assigned: [Track], tail_length: Int, at: Int) -> 
   var width = max(70 + 5 * Int(section.length).isqrt(), text_width(section.name, name_size))
   var for_changes = 0
   for index, route in study.routes {
-    if route.legs is some(legs) and legs.get(at - route.journey.trip.first) is some(leg) {
+    if route.drawn_legs().get(at - route.journey.trip.first) is some(leg) {
       for_changes = max(for_changes, change_room(leg, assigned[index]))
     }
   }

@@ -10,6 +10,7 @@ table KeyEntry    | meaning: Str {
   stranded        | "No permitted way to the end"
   solid           | "Solid line, never crossed"
   change          | "A journey changes lanes"
+  join            | "A journey joins another and follows it"
   weave           | "Short section where traffic must cross"
 }
 
@@ -31,11 +32,13 @@ fn legend(study: Study, top: Int) -> Legend {
     y = top + row * legend_row
     label = "{route.journey.label}: "
     class = if route.legs is none { "warning" } else { "heading" }
+    joins = route.join.map(join => ", joins {join.host + 1}") else ""
     parts.push(badge(Point { x: left, y }, row + 1))
     parts.push(
-      "<text x='{left + 18}' y='{y + 4}'>{label}<tspan class='{class}'>{route.summary()}</tspan></text>\n"
+      "<text x='{left + 18}' y='{y + 4}'>{label}<tspan class='{class}'>{route.summary()}</tspan>{joins}</text>\n"
     )
-    right = max(right, left + 18 + layout.text_width(label + route.summary(), layout.name_size))
+    right =
+      max(right, left + 18 + layout.text_width(label + route.summary() + joins, layout.name_size))
   }
 
   Legend {
@@ -50,6 +53,7 @@ fn key_sample(entry: KeyEntry, y: Int) -> Html {
     :continuing | :one_change | :several_changes | :stranded | :weave => swatch(entry.name, y)
     :solid => "{swatch("continuing", y)}<path class='solid' d='M {margin} {y} h 30'/>\n"
     :change => diamond(Point { x: margin + 15, y }, "#fff")
+    :join => dot(Point { x: margin + 15, y }, "#fff")
   }
 }
 

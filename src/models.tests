@@ -52,7 +52,8 @@ pub fn trip_of(sketch: Sketch, errand: Errand) -> Trip {
   }
 }
 
-// The section at whose start a journey's line ends, and the number of the journey that it runs into.
+// The section at whose start a journey's line ends, and the number of the journey that it runs
+// into.
 pub data PlainJoin { at: Int, number: Int }
 
 // Returns the join of each of a plan's journeys, if it has one.

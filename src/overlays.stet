@@ -20,20 +20,27 @@ fn trail_lines(all: [Trail], level: Level) -> List<Html> {
   parts
 }
 
-// Returns each journey's number, a diamond for each of its lane changes, and its arrowhead.
+// Returns each journey's number, a diamond for each of its lane changes, and its arrowhead or the
+// dot where it joins another.
 fn trail_marks(all: [Trail]) -> List<Html> {
   var parts = List<Html>()
   for trail in all {
     fill = colour(trail.number)
-    end = trail.end()
-    parts.push(
-      "<polygon class='mark' fill='{fill}' points='{end.x - 2},{end.y - 5} {end.x + 9},{end.y} {end.x - 2},{end.y + 5}'/>\n"
-    )
+    parts.push(if trail.joins { dot(trail.end(), fill) } else { arrowhead(trail.end(), fill) })
     for change in trail.changes { parts.push(diamond(change, fill)) }
   }
 
   for trail in all { parts.push(badge(trail.start(), trail.number)) }
   parts
+}
+
+fn arrowhead(at: Point, fill: Str) -> Html {
+  Point { x, y } = at
+  "<polygon class='mark' fill='{fill}' points='{x - 2},{y - 5} {x + 9},{y} {x - 2},{y + 5}'/>\n"
+}
+
+fn dot(at: Point, fill: Str) -> Html {
+  "<circle class='mark join' cx='{at.x}' cy='{at.y}' r='5' fill='{fill}'/>\n"
 }
 
 fn diamond(at: Point, fill: Str) -> Html {

@@ -4,7 +4,8 @@ import ./journeys { Journey, Request }
 import ./road { Joint, Line, Metres, RampKind, Road, Section }
 import ./statement { Mistake, Statement }
 
-pub data Plan { title: Text?, road: Road, journeys: List<Journey> }
+// A plan that lists no journeys has the usual ones.
+pub data Plan { title: Text?, road: Road, journeys: List<Journey>, has_usual_journeys: Bool }
 
 type Keyword = title | section | feed | entrance | exit | journey
 
@@ -38,9 +39,10 @@ pub fn parse(text: Str) -> Plan {
   }
 
   road = Road { sections: draft.sections, joints: draft.joints }
-  if draft.requests.is_empty() { draft.requests = journeys.usual_requests(road) }
+  has_usual_journeys = draft.requests.is_empty()
+  if has_usual_journeys { draft.requests = journeys.usual_requests(road) }
   resolved = draft.requests.map(request => journeys.resolve(road, request))
-  Plan { title: draft.title, road, journeys: resolved }
+  Plan { title: draft.title, road, journeys: resolved, has_usual_journeys }
 }
 
 fn Draft.add(edit self, edit statement: Statement) {

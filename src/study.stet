@@ -1,4 +1,5 @@
 // Works out everything that the report and the picture show about a plan.
+import ./confluence { Join }
 import ./continuity { Prospect }
 import ./journeys { Journey }
 import ./plan { Plan }
@@ -15,8 +16,9 @@ pub data Study {
   weaves: List<Weave>,
 }
 
-// `legs` is none if the journey has no permitted way.
-pub data Route { journey: Journey, legs: List<Leg>? }
+// `legs` is none if the journey has no permitted way. They make the whole trip, even if it has a
+// `join`.
+pub data Route { journey: Journey, legs: List<Leg>?, join: Join? = none }
 
 // `short` is the greatest length of a weave that counts as short.
 pub fn Study.new(plan: Plan, short: Metres) -> Study {
@@ -30,17 +32,23 @@ pub fn Study.new(plan: Plan, short: Metres) -> Study {
   claim every at, lanes in result.prospects { continuity.marks_through_lanes(plan.road, at, lanes) }
 
   road = plan.road
+  var routes =
+    plan.journeys.map(journey => Route { journey, legs: routing.best_way(road, journey.trip) })
+  if plan.has_usual_journeys { confluence.add_joins(edit routes) }
   Study {
     title: plan.title,
     road,
     prospects: continuity.survey(road),
-    routes: plan.journeys.map(journey => Route {
-      journey,
-      legs: routing.best_way(road, journey.trip),
-    }),
+    routes,
     short,
     weaves: weaving.find_weaves(road, short),
   }
+}
+
+// Returns the legs that the route's own line shows.
+pub fn Route.drawn_legs(self) -> [Leg] {
+  legs = @legs else return []
+  if @join is some(join) { legs[..join.at - @journey.trip.first] } else { legs }
 }
 
 pub fn Route.summary(self) -> Text {

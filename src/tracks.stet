@@ -31,11 +31,10 @@ pub fn assign(routes: [Route]) -> List<Track> {
   tracks
 }
 
-// Returns each section and lane that a route passes through.
+// Returns each section and lane that a route's own line passes through.
 fn lanes_used(route: Route) -> List<(Int, Int)> {
-  legs = route.legs else return []
   var used = List<(Int, Int)>()
-  for step, leg in legs {
+  for step, leg in route.drawn_legs() {
     for lane in min(leg.enter, leg.leave)..=max(leg.enter, leg.leave) {
       used.push((route.journey.trip.first + step, lane))
     }

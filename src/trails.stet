@@ -8,8 +8,9 @@ import ./study { Study }
 pub data Piece { curve: Curve, level: Level = 0 }
 pub data Point { x: Int, y: Int }
 
-// Each piece begins where the one before it ends. `changes` has the middle of each lane change.
-pub data Trail { number: Int, pieces: List<Piece> = [], changes: List<Point> = [] }
+// Each piece begins where the one before it ends. `changes` has the middle of each lane change. If
+// it `joins` another trail, it ends on that one's line.
+pub data Trail { number: Int, joins: Bool, pieces: List<Piece> = [], changes: List<Point> = [] }
 
 pub fn Trail.start(self) -> Point {
   Point { x: @pieces[0].curve.span.left, y: @pieces[0].curve.start_y }
@@ -22,12 +23,13 @@ pub fn Trail.end(self) -> Point {
 
 // Returns the trail of the study's route `index`, or none if it has no permitted way.
 pub fn trace_route(study: Study, page: Layout, index: Int) -> Trail? {
-  legs = try study.routes[index].legs
-  journey = study.routes[index].journey
-  var trail = Trail { number: index + 1 }
+  route = study.routes[index]
+  legs = try route.legs
+  journey = route.journey
+  var trail = Trail { number: index + 1, joins: route.join is not none }
   trail.add_approach(page, index, journey.trip.first, journey.entrance, legs[0].enter)
 
-  for step, leg in legs {
+  for step, leg in route.drawn_legs() {
     at = journey.trip.first + step
     trail.add_leg(page, index, at, leg)
     if legs.get(step + 1) is some(next) {
@@ -46,6 +48,12 @@ pub fn trace_route(study: Study, page: Layout, index: Int) -> Trail? {
   offset = page.track_offset(index)
   for edit piece in trail.pieces { piece.curve = piece.curve.moved(offset) }
   for edit change in trail.changes { change.y += offset }
+
+  // Its last piece crosses the joint before the join, and moves over to the other's track.
+  if route.join is some(join) {
+    trail.pieces[trail.pieces.size - 1].curve.end_y += page.track_offset(join.host) - offset
+  }
+
   trail
 }
 
