@@ -28,6 +28,16 @@ pub fn Study.new(plan: Plan, short: Metres) -> Study {
     route.journey == plan.journeys[i] and routing.is_best(plan.road, route.journey.trip, route.legs)
   }
 
+  // Listed journeys are drawn in full. The usual ones share a line wherever they enter a lane
+  // together.
+  claim if plan.has_usual_journeys {
+    confluence.are_drawn_once(result.routes)
+  } else {
+    every route in result.routes { route.join is none }
+  }
+
+  claim every i in 0..result.routes.size { confluence.is_carried_on(result.routes, i) }
+
   claim result.prospects.size == plan.road.sections.size
   claim every at, lanes in result.prospects { continuity.marks_through_lanes(plan.road, at, lanes) }
 
