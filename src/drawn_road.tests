@@ -108,3 +108,25 @@ test "only a dashed line is styled with gaps, and each kind of surface has its o
 
   expect styled(drawing, "weave", "fill") is not none
 }
+
+// test/visible.sh looks at the pixels, but only where there's a browser.
+test "solid lines, journeys and weaves are styled so that they show" {
+  drawing = drawings.of_plan("""
+    section "Quay" 900m a : b
+    feed a b
+    entrance right "Mill Road" to c
+    section "Weir" 400m a | b : c
+    feed a b
+    exit right "Port" from c
+    section "Moor" 700m a : b
+    journey from "Mill Road" to end
+    """)
+  (class, property, least) = each(
+    ("solid", "stroke-width", 4.0),
+    ("dashed", "stroke-width", 1.5),
+    ("journey", "stroke-width", 3.0),
+    ("weave", "fill-opacity", 0.2),
+  )
+  expect drawing.elements.any(element => element.get("class") == class)
+  expect styled(drawing, class, property)?.to_float() is some(value) and value >= least
+}

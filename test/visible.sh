@@ -1,0 +1,112 @@
+#!/bin/sh
+# Has Chromium paint a picture with and without each line, mark and highlight. Taking one away has
+# to make a clear difference, so this notices one that's too thin, too faint or covered up.
+set -e
+
+if ! command -v chromium > /dev/null; then
+  echo 'it needs Chromium' > "$SKIP_FILE"
+  exit 0
+fi
+
+{
+  echo '<!doctype html><meta charset="utf-8"><body>'
+  "$PROGRAM" - <<'END'
+section "Quay" 900m a : b
+feed a b
+entrance right "Mill Road" to c
+section "Weir" 400m a | b : c
+feed a b
+exit right "Port" from c
+section "Moor" 700m a : b
+journey from "Mill Road" to end
+END
+
+  # This one has tapers, every surface, and a journey in every colour.
+  "$PROGRAM" - <<'END'
+section "A" 300m a | b : c : d : e : f : g | bus
+feed a b c d e f g
+entrance right "In" to x
+section "B" 300m a | b : c : d : e : f : g : x
+feed a b c d e f g
+exit right "Out" from x
+section "C" 300m a | b : c : d : e : f : g
+feed a b c d e
+entrance left "Late" to a bridge
+section "D" 300m a : b : c : d : e
+END
+  cat <<'END'
+<script>
+// The page's load event waits for these images.
+function snapshot(svg) {
+  const image = new Image()
+  image.src = 'data:image/svg+xml,' + encodeURIComponent(new XMLSerializer().serializeToString(svg))
+  return image
+}
+
+function pixels(image) {
+  const context = new OffscreenCanvas(image.width, image.height).getContext('2d')
+  context.drawImage(image, 0, 0)
+  return context.getImageData(0, 0, image.width, image.height).data
+}
+
+// Counts the pixels in which red, green or blue differs by at least `contrast`, out of 255.
+function differences(one, other, contrast) {
+  let count = 0
+  for (let at = 0; at < one.length; at += 4) {
+    const differs = channel => Math.abs(one[at + channel] - other[at + channel]) >= contrast
+    if (differs(0) || differs(1) || differs(2)) count++
+  }
+  return count
+}
+
+// Each kind of finding has a least contrast, and a least number of pixels that have to show it. A
+// weave's highlight lies behind the road, so it only shows above and below that.
+const findings = [
+  ['.solid', 80, line => 2 * line.getTotalLength()],
+  ['.dashed', 80, line => line.getTotalLength() / 4],
+  ['.journey', 80, line => 1.5 * line.getTotalLength()],
+  ['.weave', 25, area => area.getBBox().width * Math.min(40, area.getBBox().height - 1)],
+  ['.bracket', 80, line => line.getTotalLength()],
+  ['.mark', 80, () => 20],
+]
+
+// Journeys that join at the same place have their dots on top of each other.
+const areOneDot = (a, b) => a.matches('.join') && b.matches('.join')
+  && ['cx', 'cy'].every(name => a.getAttribute(name) == b.getAttribute(name))
+
+const faults = []
+const pictures = [...document.querySelectorAll('svg')].map(svg => {
+  const trials = findings.flatMap(([selector, contrast, least]) => {
+    const elements = [...svg.querySelectorAll(selector)]
+    if (elements.length == 0) faults.push(`a picture has no ${selector}`)
+    return elements.map(element => {
+      const name = element.outerHTML.slice(1, 100), needed = Math.max(1, least(element))
+      const taken = elements.filter(other => other == element || areOneDot(other, element))
+      for (const each of taken) each.style.display = 'none'
+      const without = snapshot(svg)
+      for (const each of taken) each.style.display = ''
+      return { name, needed, contrast, without }
+    })
+  })
+  return { image: snapshot(svg), trials }
+})
+
+onload = () => {
+  for (const { image, trials } of pictures) {
+    const whole = pixels(image)
+    for (const { name, needed, contrast, without } of trials) {
+      const shown = differences(whole, pixels(without), contrast)
+      if (shown < needed) faults.push(`${name}: shows in ${shown} pixels, and needs ${needed}`)
+    }
+  }
+
+  document.documentElement.textContent = `\n${faults.length} faults\n${faults.join('\n')}`
+}
+</script>
+END
+} > page.html
+
+# The page is the one that was just written, and Chromium's own sandbox doesn't start as root.
+timeout 120 chromium --headless --no-sandbox --disable-gpu --user-data-dir=profile \
+  --dump-dom page.html > measured 2> errors || { cat errors; exit 1; }
+grep -qx '0 faults' measured || { head -n 20 measured; exit 1; }
