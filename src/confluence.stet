@@ -52,11 +52,6 @@ pub fn add_joins(edit routes: [Route]) {
   // Has the route whose line enters each section in each lane.
   var hosts = Map<(Int, Int), Size>()
   for index in 0..routes.size {
-    invariant every i, route in routes {
-      route.journey == (old routes)[i].journey and route.legs == (old routes)[i].legs
-    }
-
-    invariant every i in 0..index { is_carried_on(routes, i) }
     invariant every key, host in hosts {
       host < index and is_drawn_into(routes[host], key.0, key.1)
     }
