@@ -20,7 +20,8 @@ None.
 - A journey with no permitted way is a finding and not a mistake. It's listed but not drawn, and the exit code is 0.
 - A usual journey's line ends where it first enters a section in the same lane as a lower-numbered one. It runs into the line of the lowest such journey, at a dot in its own colour, and has no diamonds or arrowhead beyond that. The legend keeps its whole count, and adds "joins 3". The report doesn't mention joins.
 - A bridge that comes down in the same lane hides the last of a joining line, but never its dot. Journeys that join at the same place have their dots on top of each other.
-- Journeys that a plan lists are drawn in full. If more than nine need tracks side by side, their lines overlap.
+- Journeys that a plan lists are drawn in full.
+- If more than nine journeys need tracks side by side, their lines overlap.
 - If two offsets bend as many through lanes, the one that bends fewer lanes of any kind wins, and then the one that keeps the leftmost feed straight.
 - An entrance and an exit on the same side, between the same two sections, always cross, so one needs a bridge.
 - Two bridges on the same level can't cross each other.
