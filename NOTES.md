@@ -1,24 +1,34 @@
 # Notes
 
 ## Open questions about the spec
-None.
+- With `--room`, may a usual journey that's too tight join one that has room, or the other way round? For now it does, since they take the same lanes and change in the same sections. The shared line then looks like the lower-numbered journey, and the other's own stretch and its legend say whether it's too tight.
 
 ## Rules that must always hold
 1. My lanes are drawn in the left-to-right order that I gave them.
 2. A plan whose connections cross without a declared bridge is refused, and no plan is refused for a crossing that it doesn't have.
 3. A journey only follows connections that I listed, and never crosses a solid line, in the plan or in the picture.
-4. No permitted way has fewer lane changes than the journey that's shown, and a journey is only called impossible if there's no permitted way.
+4. Without `--room`, or if it's too tight, no permitted way has fewer lane changes than the journey that's shown. A journey is only called impossible if there's no permitted way.
 5. No other sideways offsets would put fewer bends in the through lanes.
 6. Every short stretch where entering and exiting traffic must cross is highlighted, and no other is.
 7. I can follow each journey that has a way, along its own line and those that it joins, and I pass exactly its lane changes.
+8. With `--room`, a journey or movement is called too tight exactly when it has a permitted way and none with room.
+9. Any other journey that's drawn then has room, and no way with room has fewer lane changes.
 
 ## Other rules
-- Following a feed is never a lane change, even at a fork or a merge. Lanes are only changed within a section.
-- A lane change needs no least distance, so any number of dashed lines may be crossed in a section of any length.
+- Following a feed is never a lane change, even at a fork or a merge. Without `--room`, lanes are only changed within a section.
+- Without `--room`, a lane change needs no least distance, so any number of dashed lines may be crossed in a section of any length.
+- A way has room if each change can have `--room` metres to itself, between the start of the journey's first section and the end of its last, with a dashed line all along it. One may start where another finishes.
+- A change may run into the next section where its two lanes feed on side by side, in the same order and on one level, even on a bridge or where one also forks or merges. It counts in the section that holds its last metre, and until then the driver counts as in the lane that they're leaving.
+- Ties between ways with room are settled as between any others, by the sections in which their changes count. Each change is then as late as it can be.
+- A journey that's too tight keeps the way that it has without `--room`. Its "183 m at most" is the greatest whole `--room` at which any permitted way has room, or 0, and that needn't be the way that's shown. The exit code is 0.
+- Movements run from the start (any lane) or an entrance, to each later exit or the end (any lane), whatever journeys the plan lists. Those that are too tight or have no permitted way are listed by origin, start first, and then by destination, end last, with ramps in the plan's order.
+- The picture lists those movements too, and each ramp that they name has a warning mark at its sign. An entrance doesn't get one for an exit of the same name.
+- A diamond lies in the section where its change counts, but its place there isn't to scale.
+- The lanes' shading and counts, the through lanes, the offsets and the weaves ignore `--room`.
 - A through lane is one that a driver can use from the first section to the last with no lane change.
 - Of equally good ways, a journey starts in the leftmost lane, takes the left branch of a fork, and changes as few lanes in each section as it can, so a change shows in the last section that allows it. Of two lanes that are as near, it takes the left one.
 - A journey with no permitted way is a finding and not a mistake. It's listed but not drawn, and the exit code is 0.
-- A usual journey's line ends where it first enters a section in the same lane as a lower-numbered one. It runs into the line of the lowest such journey, at a dot in its own colour, and has no diamonds or arrowhead beyond that. The legend keeps its whole count, and adds "joins 3". The report doesn't mention joins.
+- A usual journey's line ends where it first enters a section in the same lane as a lower-numbered one that has the same way from there. It runs into the line of the lowest such journey, at a dot in its own colour, and has no diamonds or arrowhead beyond that. The legend keeps its whole count, and adds "joins 3". The report doesn't mention joins.
 - A bridge that comes down in the same lane hides the last of a joining line, but never its dot. Journeys that join at the same place have their dots on top of each other.
 - Journeys that a plan lists are drawn in full.
 - If more than nine journeys need tracks side by side, their lines overlap.
