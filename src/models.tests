@@ -32,12 +32,13 @@ pub fn lines_crossed(legs: [Leg]) -> Int {
   legs.sum(leg => max(leg.enter, leg.leave) - min(leg.enter, leg.leave))
 }
 
-// Returns the way with the fewest lane changes, and settles ties as NOTES.md says.
+// Puts the way with the fewest lane changes first, and settles ties as NOTES.md says.
+pub fn preference(legs: [Leg]) -> (Int, List<(Int, Int, Int)>) {
+  (lines_crossed(legs), legs.map(leg => (leg.enter, lines_crossed([leg]), leg.leave)))
+}
+
 pub fn chosen_way(road: Road, trip: Trip) -> List<Leg>? {
-  ways = every_way(road, trip)
-  ways.min_by(legs => {
-    (lines_crossed(legs), legs.map(leg => (leg.enter, lines_crossed([leg]), leg.leave)))
-  })
+  every_way(road, trip).min_by(legs => preference(legs))
 }
 
 // Returns the trip that a journey's written ends stand for.

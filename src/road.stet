@@ -86,3 +86,10 @@ pub data Road { sections: List<Section>, joints: List<Joint> }
         0 <= feed.from < sections[i].lanes.size and 0 <= feed.to < sections[i + 1].lanes.size
       }
     }
+
+// Returns how far each section is from the start of the highway, and then how far its end is.
+pub fn Road.starts(self) -> List<Int> {
+  var starts: List<Int> = [0]
+  for at, section in @sections { starts.push(starts[at] + section.length) }
+  starts
+}

@@ -30,7 +30,7 @@ pub fn random_sketch(seed: u64) -> Sketch {
 
   // Some plans ask for no journeys, and get the usual ones.
   count = if rng.below(4) == 0 { 0 } else { 1 + rng.below(12) }
-  errands = every_errand(sketch).filter(errand => sketch.runs_forward(errand))
+  errands = possible_errands(sketch)
   sketch.errands = rng.sample(errands, min(count, errands.size))
   sketch
 }
@@ -62,9 +62,48 @@ pub fn random_interchange(seed: u64) -> Sketch {
   sketch
 }
 
+// Returns a plan with the usual journeys, whose sections are from 1 to 6 m long, so that a model
+// can try every metre. Most of its lanes feed on side by side, and some on a bridge.
+pub fn cramped_sketch(seed: u64) -> Sketch {
+  var rng = random.new(seed)
+  sections = List.filled_by(2 + rng.below(4), at => {
+    count = 2 + rng.below(3)
+    lanes = rng.sample(lane_names, count)
+    length = 1 + rng.below(6)
+    Stretch { name: "S{at}", length, lanes, markings: pick(edit rng, markings, count - 1) }
+  })
+
+  var sketch = Sketch { sections, joints: [] }
+  for at in 0..sections.size - 1 {
+    (before, after) = (sections[at].lanes, sections[at + 1].lanes)
+    shift = rng.between(min(0, after.size - before.size), max(0, after.size - before.size))
+    usual_level = rng.below(6) / 5
+    sketch.joints.push([])
+    for lane, from in before {
+      to = after.get(lane + shift) else continue
+      level = if rng.below(8) == 0 { 1 - usual_level } else { usual_level }
+      if not sketch.joints[at].is_empty() and rng.below(6) == 0 { continue }
+      sketch.joints[at].push(Link { kind: :feed, from: [from], to: [to], level })
+    }
+
+    for _ in 0..rng.below(7) {
+      link = random_link(edit rng, sketch, at)
+      sketch.joints[at].push(link)
+      if sketch.has_repeat(at) or sketch.has_crossing(at) { _ = sketch.joints[at].pop() }
+    }
+  }
+
+  sketch
+}
+
 // Pairs every start with every end, even one that comes before it.
 pub fn every_errand(sketch: Sketch) -> List<Errand> {
   sketch.ends(:entrance).flat_map(from => sketch.ends(:exit).map(to => Errand { from, to }))
+}
+
+// Lists every journey that a plan could ask for.
+pub fn possible_errands(sketch: Sketch) -> List<Errand> {
+  every_errand(sketch).filter(errand => sketch.runs_forward(errand))
 }
 
 // Many random roads are small, so a run can try a batch of them.

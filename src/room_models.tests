@@ -1,0 +1,80 @@
+// Slow, plain searches that say what has room, for the tests of other modules. They try every way,
+// and every metre at which each of its changes could end.
+import ./models
+import ./road { Road }
+import ./routing { Leg, Trip }
+import ./spacing { LaneChange }
+
+pub data PlainWay { legs: List<Leg>, changes: List<LaneChange> }
+
+pub fn start_of(road: Road, at: Int) -> Int {
+  road.sections[..at].sum(section => Int(section.length))
+}
+
+// The change starts within the trip, and its two lanes run side by side all along it, with a dashed
+// line between them.
+fn is_possible(road: Road, trip: Trip, legs: [Leg], change: LaneChange) -> Bool {
+  if change.start < start_of(road, trip.first) { return false }
+  var at = change.at, from = change.from, to = change.to
+  while change.start < start_of(road, at) {
+    at -= 1
+    earlier_from = legs[at - trip.first].leave
+    earlier_to = earlier_from + to - from
+    feeds = road.joints[at].feeds
+    own = feeds.first_where(feed => feed.from == earlier_from and feed.to == from) else return false
+    other = feeds.first_where(feed => feed.from == earlier_to and feed.to == to) else return false
+    if own.level != other.level { return false }
+    if road.sections[at].lines[min(earlier_from, earlier_to)] != :dashed { return false }
+    from = earlier_from
+    to = earlier_to
+  }
+
+  true
+}
+
+// Gives each change its metres, so that the last one ends by `limit`. Later places are tried first.
+fn place(
+  road: Road,
+  trip: Trip,
+  legs: [Leg],
+  room: Int,
+  changes: [LaneChange],
+  limit: Int,
+) -> List<LaneChange>? {
+  last = changes.last() else return List<LaneChange>()
+  for end in reverse start_of(road, last.at) + 1..=min(limit, start_of(road, last.at + 1)) {
+    placed = LaneChange { ..last, start: end - room, end }
+    if not is_possible(road, trip, legs, placed) { continue }
+    earlier = place(road, trip, legs, room, changes[..changes.size - 1], placed.start) else continue
+    return earlier + [placed]
+  }
+
+  none
+}
+
+// Returns the way with its changes as late as they can be, or none if it has no room.
+fn with_room(road: Road, trip: Trip, legs: [Leg], room: Int) -> PlainWay? {
+  var changes = List<LaneChange>()
+  for step, leg in legs {
+    var from = leg.enter
+    while from != leg.leave {
+      to = if from < leg.leave { from + 1 } else { from - 1 }
+      changes.push(LaneChange { at: trip.first + step, from, to, start: 0, end: 0 })
+      from = to
+    }
+  }
+
+  PlainWay {
+    legs,
+    changes: try place(road, trip, legs, room, changes, start_of(road, trip.last + 1)),
+  }
+}
+
+// Returns the first way that has room, in the order that NOTES.md prefers them.
+pub fn chosen_way(road: Road, trip: Trip, room: Int) -> PlainWay? {
+  for legs in models.every_way(road, trip).sorted_by(legs => models.preference(legs)) {
+    if with_room(road, trip, legs, room) is some(way) { return way }
+  }
+
+  none
+}
