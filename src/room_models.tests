@@ -78,3 +78,12 @@ pub fn chosen_way(road: Road, trip: Trip, room: Int) -> PlainWay? {
 
   none
 }
+
+// Returns the greatest room at which any way has room, or 0. The trip has to need a lane change.
+pub fn most_room(road: Road, trip: Trip) -> Int {
+  for room in reverse 1..=start_of(road, trip.last + 1) - start_of(road, trip.first) {
+    if chosen_way(road, trip, room) is not none { return room }
+  }
+
+  0
+}
