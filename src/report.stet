@@ -1,6 +1,7 @@
 // Says in words what was found.
 import ./continuity { Prospect }
 import ./names { among_words }
+import ./road { Section }
 import ./study { Route, Study }
 
 pub fn write(study: Study) -> Text {
@@ -46,11 +47,24 @@ fn describe(prospect: Prospect) -> Text {
 fn changes_of(study: Study, route: Route) -> Text {
   legs = route.legs else return ""
   var out = ""
+  if route.fit is :roomy(changes) {
+    for change in changes {
+      lanes = lanes_in(study.road.sections[change.at], change.from, change.to)
+      out.add("       {lanes}, from {change.start} m to {change.end} m\n")
+    }
+
+    return out
+  }
+
   for step, leg in legs {
     if leg.changes() == 0 { continue }
     section = study.road.sections[route.journey.trip.first + step]
-    out.add("       {section.lanes[leg.enter]} to {section.lanes[leg.leave]} in {section.name}\n")
+    out.add("       {lanes_in(section, leg.enter, leg.leave)}\n")
   }
 
   out
+}
+
+fn lanes_in(section: Section, from: Int, to: Int) -> Text {
+  "{section.lanes[from]} to {section.lanes[to]} in {section.name}"
 }

@@ -1,6 +1,8 @@
 import ./models
 import ./plan
 import ./road { Road }
+import ./room_models
+import ./routing { Trip }
 import ./samples
 import ./sketches { Sketch }
 
@@ -101,12 +103,19 @@ fn expected_journeys(sketch: Sketch, road: Road) -> List<Text> {
     trip = models.trip_of(sketch, errand)
     way = models.chosen_way(road, trip)
     lines.push("  {index + 1}. {errand.label()}: {models.summary(way)}")
-    legs = way else continue
-    for step, section in sketch.sections[trip.first..=trip.last] {
-      from = section.lanes[legs[step].enter]
-      to = section.lanes[legs[step].leave]
-      if from != to { lines.push("       {from} to {to} in {section.name}") }
-    }
+    lines.append(expected_changes(sketch, road, trip))
+  }
+
+  lines
+}
+
+fn expected_changes(sketch: Sketch, road: Road, trip: Trip) -> List<Text> {
+  var lines = List<Text>()
+  legs = models.chosen_way(road, trip) else return lines
+  for step, section in sketch.sections[trip.first..=trip.last] {
+    from = section.lanes[legs[step].enter]
+    to = section.lanes[legs[step].leave]
+    if from != to { lines.push("       {from} to {to} in {section.name}") }
   }
 
   lines
@@ -147,4 +156,39 @@ test "a name that's written from right to left doesn't turn the words around it"
   expect report.contains("1. [חיפה] → [עכו]: no lane changes\n")
   expect report.contains("[חיפה] → [עכו]: 400 m weave\n")
   expect report.contains("[גשר], 400 m\n") and report.contains("[ב]: exit only")
+}
+
+fn expected_journeys_with_room(sketch: Sketch, road: Road, room: Int) -> List<Text> {
+  var lines: List<Text> = ["", "Journeys"]
+  for index, errand in sketch.journeys() {
+    trip = models.trip_of(sketch, errand)
+    lines.push("  {index + 1}. {errand.label()}: {room_models.summary(road, trip, room)}")
+    way = room_models.chosen_way(road, trip, room) else {
+      lines.append(expected_changes(sketch, road, trip))
+      continue
+    }
+
+    for change in way.changes {
+      section = sketch.sections[change.at]
+      lanes = "{section.lanes[change.from]} to {section.lanes[change.to]}"
+      lines.push("       {lanes} in {section.name}, from {change.start} m to {change.end} m")
+    }
+  }
+
+  lines
+}
+
+test "with room, every line is what the plain searches find, and lanes and weaves ignore it" (
+  seed: u64,
+) {
+  for room in 1..=8 {
+    var sketch = samples.cramped_sketch(seed +% u64(room))
+    if seed % 4 != 0 { sketch.errands = samples.possible_errands(sketch) }
+    parsed = plan.parse(sketch.text())
+    road = parsed.road
+    expected = expected_lanes(sketch, road)
+      + expected_journeys_with_room(sketch, road, room)
+      + expected_weaves(road, 6)
+    expect write(Study(parsed, 6, room)) == expected.join("\n") + "\n"
+  }
 }

@@ -87,3 +87,18 @@ pub fn most_room(road: Road, trip: Trip) -> Int {
 
   0
 }
+
+pub fn is_too_tight(road: Road, trip: Trip, room: Int) -> Bool {
+  not models.every_way(road, trip).is_empty() and chosen_way(road, trip, room) is none
+}
+
+// Returns the way that a journey should be shown on.
+pub fn shown_way(road: Road, trip: Trip, room: Int) -> List<Leg>? {
+  chosen_way(road, trip, room)?.legs else models.chosen_way(road, trip)
+}
+
+pub fn summary(road: Road, trip: Trip, room: Int) -> Text {
+  count = models.summary(shown_way(road, trip, room))
+  if not is_too_tight(road, trip, room) { return count }
+  "{count}, too tight ({most_room(road, trip)} m at most)"
+}

@@ -5,6 +5,9 @@ import ./journeys { Journey }
 import ./plan { Plan }
 import ./road { Metres, Road }
 import ./routing { Leg }
+import ./spaced_routing
+import ./spacing { LaneChange }
+import ./tightness
 import ./weaving { Weave }
 
 pub data Study {
@@ -14,14 +17,35 @@ pub data Study {
   routes: List<Route>,
   short: Metres,
   weaves: List<Weave>,
+  room: Metres?,
 }
+
+// Whether a journey's lane changes have room. It's unmeasured if no room was asked for, or if
+// there's no permitted way. `most` is the greatest room that some way has.
+pub type Fit = unmeasured | roomy(changes: List<LaneChange>) | too_tight(most: Int)
 
 // `legs` is none if the journey has no permitted way. They make the whole trip, even if it has a
 // `join`.
-pub data Route { journey: Journey, legs: List<Leg>?, join: Join? = none }
+pub data Route { journey: Journey, legs: List<Leg>?, fit: Fit = :unmeasured, join: Join? = none }
 
-// `short` is the greatest length of a weave that counts as short.
-pub fn Study.new(plan: Plan, short: Metres) -> Study {
+fn find_route(road: Road, starts: [Int], journey: Journey, room: Metres?) -> Route {
+  trip = journey.trip
+  length = room else return Route { journey, legs: routing.best_way(road, trip) }
+  if spaced_routing.best_way(road, trip, length) is some(way) {
+    return Route {
+      journey,
+      legs: way.legs,
+      fit: :roomy(way.lane_changes(starts, trip.first, length)),
+    }
+  }
+
+  legs = routing.best_way(road, trip) else return Route { journey, legs: none }
+  Route { journey, legs, fit: :too_tight(tightness.most_room(road, [trip], length)[0]) }
+}
+
+// `short` is the greatest length of a weave that counts as short, and `room` is the length of one
+// lane change.
+pub fn Study.new(plan: Plan, short: Metres, room: Metres? = none) -> Study {
   // Each of the plan's journeys is shown, in order, with its own best way on the plan's road.
   claim result.road == plan.road and result.routes.size == plan.journeys.size
   claim every i, route in result.routes {
@@ -42,8 +66,8 @@ pub fn Study.new(plan: Plan, short: Metres) -> Study {
   claim every at, lanes in result.prospects { continuity.marks_through_lanes(plan.road, at, lanes) }
 
   road = plan.road
-  var routes =
-    plan.journeys.map(journey => Route { journey, legs: routing.best_way(road, journey.trip) })
+  starts = road.starts()
+  var routes = plan.journeys.map(journey => find_route(road, starts, journey, room))
   if plan.has_usual_journeys { confluence.add_joins(edit routes) }
   Study {
     title: plan.title,
@@ -52,6 +76,7 @@ pub fn Study.new(plan: Plan, short: Metres) -> Study {
     routes,
     short,
     weaves: weaving.find_weaves(road, short),
+    room,
   }
 }
 
@@ -64,14 +89,12 @@ pub fn Route.drawn_legs(self) -> [Leg] {
 pub fn Route.summary(self) -> Text {
   claim match @legs {
     none => result == "no permitted way"
-    some(legs) => match routing.total_changes(legs) {
-      0 => result == "no lane changes"
-      1 => result == "1 lane change"
-      changes => result == decimal_with_commas(changes) + " lane changes"
+    some(legs) => match @fit {
+      :too_tight(most) => result == journeys.too_tight(routing.total_changes(legs), most)
+      else => result == journeys.counted(routing.total_changes(legs))
     }
   }
 
-  legs = @legs else return "no permitted way"
-  changes = legs.sum(leg => leg.changes())
-  if changes == 0 { "no lane changes" } else { changes.with_noun("lane change", "lane changes") }
+  most: Int? = if @fit is :too_tight(metres) { metres } else { none }
+  journeys.summarize(@legs.map(legs => legs.sum(leg => leg.changes())), most)
 }
