@@ -15,7 +15,7 @@ pub type Terminus = any_lane | lane(Text) | ramp(Text)
 pub data Request { line_number: Int, from: Terminus, to: Terminus }
 
 // A terminus that has been found on the road.
-data Found { label: Text, section: Size, lanes: List<Int>, ramp: Ramp? }
+pub data Found { label: Text, section: Size, lanes: List<Int>, ramp: Ramp? }
 
 // `ramp` is beside section `at`: an entrance leads into it, and an exit leads out of it.
 pub spec fn is_beside(road: Road, ramp: Ramp, at: Int) -> Bool {
@@ -130,17 +130,53 @@ pub fn resolve(road: Road, request: Request) -> Journey {
     }
   }
 
+  between(from, to)
+}
+
+pub fn between(from: Found, to: Found) -> Journey {
   Journey {
     label: "{among_words(from.label)} → {among_words(to.label)}",
-    trip: Trip {
-      first: from.section,
-      last: to.section,
-      start_lanes: from.lanes,
-      end_lanes: to.lanes,
-    },
+    trip: trip_between(from, to),
     entrance: from.ramp,
     exit: to.ramp,
   }
+}
+
+pub fn trip_between(from: Found, to: Found) -> Trip {
+  Trip { first: from.section, last: to.section, start_lanes: from.lanes, end_lanes: to.lanes }
+}
+
+// Lists the start of the highway, and then each entrance.
+pub fn origins(road: Road) -> List<Found> {
+  [highway_end(road, :entrance)] + ramp_ends(road, :entrance)
+}
+
+// Lists each exit, and then the end of the highway.
+pub fn destinations(road: Road) -> List<Found> {
+  ramp_ends(road, :exit) + [highway_end(road, :exit)]
+}
+
+// Returns the highway's start if `kind` is an entrance, and otherwise its end, with every lane.
+fn highway_end(road: Road, kind: RampKind) -> Found {
+  (label, section) = if kind is :entrance { ("Start", 0) } else { ("End", road.joints.size) }
+  Found { label, section, lanes: road.sections[section].all_lanes(), ramp: none }
+}
+
+// `ramp` belongs to joint `at`.
+fn ramp_end(at: Size, ramp: Ramp) -> Found {
+  section = if ramp.kind is :entrance { at + 1 } else { at }
+  Found { label: ramp.name, section, lanes: ramp.highway_lanes(), ramp }
+}
+
+fn ramp_ends(road: Road, kind: RampKind) -> List<Found> {
+  var ends = List<Found>()
+  for at, joint in road.joints {
+    for ramp in joint.ramps {
+      if ramp.kind == kind { ends.push(ramp_end(at, ramp)) }
+    }
+  }
+
+  ends
 }
 
 // Finds where a journey begins if `kind` is an entrance, and otherwise where it ends.
@@ -155,12 +191,12 @@ fn find(road: Road, terminus: Terminus, kind: RampKind, line_number: Int) -> Fou
 
   claim if fails { is_missing(road, terminus, kind) }
 
-  (label, section) = if kind is :entrance { ("Start", 0) } else { ("End", road.joints.size) }
   match terminus {
-    :any_lane => Found { label, section, lanes: road.sections[section].all_lanes(), ramp: none }
+    :any_lane => highway_end(road, kind)
     :lane(name) => {
-      lane = joining.find_lane(road.sections[section], name, line_number)
-      Found { label: "{label}, lane {name}", section, lanes: [lane], ramp: none }
+      end = highway_end(road, kind)
+      lane = joining.find_lane(road.sections[end.section], name, line_number)
+      Found { ..end, label: "{end.label}, lane {name}", lanes: [lane] }
     }
     :ramp(name) => find_ramp(road, name, kind)
       else fail Mistake { line_number, message: "there's no {kind} \"{name}\"" }
@@ -170,8 +206,7 @@ fn find(road: Road, terminus: Terminus, kind: RampKind, line_number: Int) -> Fou
 fn find_ramp(road: Road, name: Str, kind: RampKind) -> Found? {
   for at, joint in road.joints {
     ramp = joint.ramps.first_where(each => each.kind == kind and each.name == name) else continue
-    section = if kind is :entrance { at + 1 } else { at }
-    return Found { label: name, section, lanes: ramp.highway_lanes(), ramp }
+    return ramp_end(at, ramp)
   }
 
   none

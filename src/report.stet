@@ -1,5 +1,6 @@
 // Says in words what was found.
 import ./continuity { Prospect }
+import ./movements
 import ./names { among_words }
 import ./road { Section }
 import ./study { Route, Study }
@@ -25,6 +26,12 @@ pub fn write(study: Study) -> Text {
   out.add("\nWeaves of {study.short} m or less\n")
   if study.weaves.is_empty() { out.add("  none\n") }
   for weave in study.weaves { out.add("  {weave.summary()}\n") }
+
+  if study.room is some(room) {
+    out.add("\n{movements.heading(room)}\n")
+    if study.lacking_room.is_empty() { out.add("  none\n") }
+    for each in study.lacking_room { out.add("  {each.journey.label}: {each.summary()}\n") }
+  }
 
   out
 }

@@ -189,6 +189,33 @@ test "with room, every line is what the plain searches find, and lanes and weave
     expected = expected_lanes(sketch, road)
       + expected_journeys_with_room(sketch, road, room)
       + expected_weaves(road, 6)
+      + ["", room_models.movement_lines(sketch, road, room).join("\n  ")]
     expect write(Study(parsed, 6, room)) == expected.join("\n") + "\n"
   }
+}
+
+test "movements are in the order of their origins, and ramps in the order that they're listed" {
+  text = """
+    section "A" 10m a : b
+    feed a b
+    entrance right "Z" to b
+    entrance left "Y" to a
+    section "B" 10m a : b : c : d
+    feed c to c
+    exit right "Z" from d
+    exit left "P" from a
+    section "C" 10m c
+    journey from start to "P"
+    """
+  expect write(Study(plan.parse(text), 600, 20)).ends_with("""
+    Movements without 20 m for each lane change
+      Start → Z: 2 lane changes, too tight (5 m at most)
+      Start → End: 1 lane change, too tight (10 m at most)
+      Z → Z: 2 lane changes, too tight (5 m at most)
+      Z → P: 1 lane change, too tight (10 m at most)
+      Z → End: 1 lane change, too tight (10 m at most)
+      Y → Z: 3 lane changes, too tight (3 m at most)
+      Y → End: 2 lane changes, too tight (5 m at most)
+
+    """)
 }

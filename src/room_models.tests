@@ -3,6 +3,8 @@
 import ./models
 import ./road { Road }
 import ./routing { Leg, Trip }
+import ./samples
+import ./sketches { Errand, Sketch }
 import ./spacing { LaneChange }
 
 pub data PlainWay { legs: List<Leg>, changes: List<LaneChange> }
@@ -101,4 +103,26 @@ pub fn summary(road: Road, trip: Trip, room: Int) -> Text {
   count = models.summary(shown_way(road, trip, room))
   if not is_too_tight(road, trip, room) { return count }
   "{count}, too tight ({most_room(road, trip)} m at most)"
+}
+
+// Lists the movements that have no way with room, in the report's order.
+pub fn lacking_room(sketch: Sketch, road: Road, room: Int) -> List<Errand> {
+  errands = samples.possible_errands(sketch).filter(errand => {
+    errand.from is not :lane(_)
+      and errand.to is not :lane(_)
+      and chosen_way(road, models.trip_of(sketch, errand), room) is none
+  })
+
+  errands.sorted_by(errand => errand.from is not :highway)
+}
+
+// Returns the heading of those movements, and then their lines.
+pub fn movement_lines(sketch: Sketch, road: Road, room: Int) -> List<Text> {
+  var lines = lacking_room(sketch, road, room).map(errand => {
+    "{errand.label()}: {summary(road, models.trip_of(sketch, errand), room)}"
+  })
+
+  if lines.is_empty() { lines.push("none") }
+  lines.insert(0, "Movements without {room} m for each lane change")
+  lines
 }

@@ -228,7 +228,15 @@ pub fn best_way(road: Road, trip: Trip) -> List<Leg>? {
     }
   }
 
-  all = best_choices(road, trip)
+  best_way_by(road, trip, best_choices(road, trip))
+}
+
+// Finds the best way by choices that are already known. They may be the last ones of a longer trip
+// to the same destination.
+pub fn best_way_by(road: Road, trip: Trip, all: [Choices]) -> List<Leg>? {
+  proved require is_solved(road, trip, all, 0)
+  claim is_best(road, trip, result)
+
   start = choose_start(trip, all[0].entering)
   prove every other: List<Leg> {
     if is_permitted(road, trip, other) { is_at_most(start, total_changes(other)) }

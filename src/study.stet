@@ -2,6 +2,7 @@
 import ./confluence { Join }
 import ./continuity { Prospect }
 import ./journeys { Journey }
+import ./movements { Movement }
 import ./plan { Plan }
 import ./road { Metres, Road }
 import ./routing { Leg }
@@ -18,6 +19,8 @@ pub data Study {
   short: Metres,
   weaves: List<Weave>,
   room: Metres?,
+  // The movements that have no way with room. There are none if no room was asked for.
+  lacking_room: List<Movement>,
 }
 
 // Whether a journey's lane changes have room. It's unmeasured if no room was asked for, or if
@@ -77,6 +80,7 @@ pub fn Study.new(plan: Plan, short: Metres, room: Metres? = none) -> Study {
     short,
     weaves: weaving.find_weaves(road, short),
     room,
+    lacking_room: if room is some(length) { movements.without_room(road, length) } else { [] },
   }
 }
 
