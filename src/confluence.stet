@@ -1,7 +1,8 @@
 // Finds where the usual journeys run into each other, so that each shared stretch is drawn once.
 //
-// They all make for the highway's end, and a driver's choices only depend on the lane that they're
-// in. So two that enter a section in the same lane have the same way from there.
+// They all make for the highway's end. If lane changes need no room, a driver's choices only depend
+// on the lane that they're in, so two that enter a section in the same lane have the same way from
+// there. If they need room, it also matters how soon each could start a change.
 import ./study { Route }
 
 // A journey's line ends at the start of section `at`, and route `host` shows the rest of its way.
@@ -39,8 +40,12 @@ pub spec fn are_drawn_once(routes: [Route]) -> Bool {
   }
 }
 
-// Gives each route the first join that it can make with an earlier one.
-pub fn add_joins(edit routes: [Route]) {
+// Has the routes whose own lines enter each section in each lane.
+type Hosts = Map<(Int, Int), List<Size>>
+
+// Gives each route the first join that it can make with an earlier one. If `may_part`, two that
+// share a lane may go different ways, so their ways have to be compared.
+pub fn add_joins(edit routes: [Route], may_part: Bool) {
   proved require every route in routes { route.join is none }
   claim every i, route in routes {
     route.journey == (old routes)[i].journey and route.legs == (old routes)[i].legs
@@ -49,60 +54,30 @@ pub fn add_joins(edit routes: [Route]) {
   claim every i in 0..routes.size { is_carried_on(routes, i) }
   claim are_drawn_once(routes)
 
-  // Has the route whose line enters each section in each lane.
-  var hosts = Map<(Int, Int), Size>()
+  var hosts = Hosts()
   for index in 0..routes.size {
-    invariant every key, host in hosts {
-      host < index and is_drawn_into(routes[host], key.0, key.1)
-    }
-
-    invariant every i in 0..index {
-      every at: Int, lane: Int {
-        if is_drawn_into(routes[i], at, lane) { hosts.get((at, lane)) == i }
-      }
-    }
-
-    routes[index].join = first_join(routes[index], hosts)
+    routes[index].join = first_join(routes, index, hosts, may_part)
     add_host(edit hosts, routes[index], index)
   }
 }
 
-fn first_join(route: Route, hosts: Map<(Int, Int), Size>) -> Join? {
-  claim if result is some(join) {
-    lane_into(route, join.at) is some(lane) and hosts.get((join.at, lane)) == join.host
-  }
-
-  claim every at: Int, lane: Int {
-    if lane_into(route, at) == lane and hosts.has((at, lane)) {
-      result is some(join) and join.at <= at
-    }
-  }
-
+fn first_join(routes: [Route], index: Int, hosts: Hosts, may_part: Bool) -> Join? {
+  route = routes[index]
   for step, leg in try route.legs {
     at = route.journey.trip.first + step
-    if hosts.get((at, leg.enter)) is some(host) { return Join { host, at } }
+    in_lane = hosts.get((at, leg.enter)) else continue
+    for host in in_lane {
+      if not may_part or routes[host].legs_from(at) == route.legs_from(at) {
+        return Join { host, at }
+      }
+    }
   }
 
   none
 }
 
-fn add_host(edit hosts: Map<(Int, Int), Size>, route: Route, index: Size) {
-  claim every at: Int, lane: Int {
-    hosts.get((at, lane))
-      == if is_drawn_into(route, at, lane) { index } else { (old hosts).get((at, lane)) }
-  }
-
-  first = route.journey.trip.first
+fn add_host(edit hosts: Hosts, route: Route, index: Size) {
   for step, leg in route.drawn_legs() {
-    invariant every at: Int, lane: Int {
-      hosts.get((at, lane))
-        == if at < first + step and is_drawn_into(route, at, lane) {
-          index
-        } else {
-          (old hosts).get((at, lane))
-        }
-    }
-
-    hosts[(first + step, leg.enter)] = index
+    hosts.get_or_insert((route.journey.trip.first + step, leg.enter), []).push(index)
   }
 }

@@ -43,10 +43,12 @@ pub data Drawing {
   lines: List<Stroke>,
 }
 
-pub fn of(sketch: Sketch, short: Metres = 600) -> Drawing { of_plan(sketch.text(), short) }
+pub fn of(sketch: Sketch, short: Metres = 600, room: Metres? = none) -> Drawing {
+  of_plan(sketch.text(), short, room)
+}
 
-pub fn of_plan(text: Str, short: Metres = 600) -> Drawing {
-  read_svg(picture.draw(Study(plan.parse(text), short)))
+pub fn of_plan(text: Str, short: Metres = 600, room: Metres? = none) -> Drawing {
+  read_svg(picture.draw(Study(plan.parse(text), short, room)))
 }
 
 fn read_svg(svg: Str) -> Drawing {

@@ -1,8 +1,9 @@
 // Follows each journey across the SVG, from its number to an arrowhead.
 import ./drawings { Drawing, Element, Rect, Sweep }
-import ./models
+import ./models { PlainJoin }
 import ./picture
 import ./plan
+import ./room_models
 import ./routing { Leg }
 import ./samples
 import ./sketches { End, Errand, LinkKind, Sketch, Stretch }
@@ -162,8 +163,8 @@ fn touches(piece: Sweep, line: Sweep) -> Bool {
 
 // This looks at the picture alone, and not at the plan or the way that was found.
 test "a journey keeps to the pavement, and only crosses dashed lines, at a diamond" (seed: u64) {
-  for sketch in with_usual(samples.batch(seed)) {
-    drawing = drawings.of(sketch)
+  plain = with_usual(samples.batch(seed)).map(sketch => drawings.of(sketch))
+  for drawing in plain + [drawings.of(samples.cramped_sketch(seed), room: 1 + Int(seed % 8))] {
     var diamonds = 0
     for trace in traces(drawing) {
       for piece in trace.pieces.filter(each => each.sweep.right > drawing.columns[0].left) {
@@ -215,18 +216,20 @@ fn legend_endings(drawing: Drawing) -> List<Text> {
   drawing.elements.filter(each => each.tag == "tspan").map(each => each.after)
 }
 
+fn expect_joins(drawing: Drawing, joins: [PlainJoin?]) {
+  expect legend_endings(drawing)
+    == joins.map(join => join.map(found => ", joins {found.number}") else "")
+  for trace in traces(drawing) {
+    expect trace.host == joins[trace.number - 1]?.number
+    if joins[trace.number - 1] is some(join) {
+      expect trace.pieces.last()?.sweep.right == drawing.columns[join.at].left
+    }
+  }
+}
+
 test "a usual journey ends where it first enters a lane with a lower one, and says so" (seed: u64) {
   for sketch in with_usual(samples.batch(seed)) {
-    drawing = drawings.of(sketch)
-    joins = models.joins(sketch, plan.parse(sketch.text()).road)
-    expect legend_endings(drawing)
-      == joins.map(join => join.map(found => ", joins {found.number}") else "")
-    for trace in traces(drawing) {
-      expect trace.host == joins[trace.number - 1]?.number
-      if joins[trace.number - 1] is some(join) {
-        expect trace.pieces.last()?.sweep.right == drawing.columns[join.at].left
-      }
-    }
+    expect_joins(drawings.of(sketch), models.joins(sketch, plan.parse(sketch.text()).road))
   }
 }
 
@@ -324,4 +327,72 @@ test "a road that's twice as long makes a picture that's about twice as large" {
   [short, long] = [50, 100].map(n => picture.draw(Study(plan.parse(ordinary_road(n)), 600)).size)
     else panic("there are two roads")
   expect long * 10 < short * 21
+}
+
+// Counts the diamonds that a trace passes in section `at`.
+fn diamonds_in(drawing: Drawing, trace: Trace, at: Int) -> Int {
+  column = drawing.columns[at]
+  trace.pieces.count(piece => {
+    Sweep { left, right, start, end } = piece.sweep
+    column.left <= left
+      and right <= column.right
+      and marks(drawing, "mark change", piece.colour).has(((left + right) / 2, (start + end) / 2))
+  })
+}
+
+test "with room, a journey joins one with the same way, and passes just its own changes" (
+  seed: u64,
+) {
+  for room in 1..=8 {
+    var sketch = samples.cramped_sketch(seed +% u64(room))
+    if room == 4 {
+      sketch.errands = samples.possible_errands(sketch).first_items(9)
+    }
+
+    drawing = drawings.of(sketch, room: room)
+    road = plan.parse(sketch.text()).road
+    expect_joins(drawing, room_models.joins(sketch, road, room))
+
+    all = traces(drawing)
+    var remaining = all.map(trace => followed(all, trace))
+    for index, errand in sketch.journeys() {
+      trip = models.trip_of(sketch, errand)
+      legs = room_models.shown_way(road, trip, room) else continue
+      trace = remaining.remove(0)
+      expect trace.number == index + 1
+      expect_ends(sketch, drawing, errand, trace)
+      for at in 0..sketch.sections.size {
+        leg = legs.get(at - trip.first)
+        expect leg_in(drawing, trace, at) == leg
+        expect diamonds_in(drawing, trace, at)
+          == (leg.map(one => models.lines_crossed([one])) else 0)
+      }
+    }
+
+    expect remaining.is_empty()
+  }
+}
+
+test "two usual journeys that enter in one lane keep their own lines until their ways agree" {
+  drawing = drawings.of_plan(
+    """
+      section "A" 900m a : b
+      feed a b
+      entrance right "Mill" to b
+      section "B" 120m a : b
+      feed a b
+      section "C" 500m a | b
+      feed a b
+      section "D" 800m a : m : b
+      feed a
+      section "E" 300m a
+      """,
+    room: 200,
+  )
+  [_, second, third] = traces(drawing) else panic("there are three journeys")
+  expect List.filled_by(5, at => diamonds_in(drawing, second, at)) == [0, 1, 0, 0, 0]
+  expect List.filled_by(5, at => diamonds_in(drawing, third, at)) == [0, 0, 0, 2, 0]
+  expect legend_endings(drawing) == ["", ", joins 1", ", joins 1"]
+  expect dots(drawing).map(dot => dot.number("cx"))
+    == [drawing.columns[2].left, drawing.columns[4].left]
 }

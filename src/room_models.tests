@@ -1,6 +1,6 @@
 // Slow, plain searches that say what has room, for the tests of other modules. They try every way,
 // and every metre at which each of its changes could end.
-import ./models
+import ./models { PlainJoin }
 import ./road { Road }
 import ./routing { Leg, Trip }
 import ./samples
@@ -125,4 +125,30 @@ pub fn movement_lines(sketch: Sketch, road: Road, room: Int) -> List<Text> {
   if lines.is_empty() { lines.push("none") }
   lines.insert(0, "Movements without {room} m for each lane change")
   lines
+}
+
+// Returns the join of each of a plan's journeys, if it has one.
+pub fn joins(sketch: Sketch, road: Road, room: Int) -> List<PlainJoin?> {
+  // Has each journey's legs from each section that it passes through.
+  onward = sketch.journeys().map(errand => {
+    trip = models.trip_of(sketch, errand)
+    way = shown_way(road, trip, room)
+    List.filled_by(road.sections.size, at => {
+      if trip.first <= at <= trip.last and way is some(legs) {
+        copy legs[at - trip.first..]
+      } else {
+        []
+      }
+    })
+  })
+
+  List.filled_by(onward.size, index => {
+    if not sketch.errands.is_empty() { return none }
+    for at, legs in onward[index] {
+      lower = onward[..index].find_where(other => not legs.is_empty() and other[at] == legs)
+      if lower is some(found) { return PlainJoin { at, number: found + 1 } }
+    }
+
+    none
+  })
 }

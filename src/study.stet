@@ -71,7 +71,7 @@ pub fn Study.new(plan: Plan, short: Metres, room: Metres? = none) -> Study {
   road = plan.road
   starts = road.starts()
   var routes = plan.journeys.map(journey => find_route(road, starts, journey, room))
-  if plan.has_usual_journeys { confluence.add_joins(edit routes) }
+  if plan.has_usual_journeys { confluence.add_joins(edit routes, room is not none) }
   Study {
     title: plan.title,
     road,
@@ -88,6 +88,12 @@ pub fn Study.new(plan: Plan, short: Metres, room: Metres? = none) -> Study {
 pub fn Route.drawn_legs(self) -> [Leg] {
   legs = @legs else return []
   if @join is some(join) { legs[..join.at - @journey.trip.first] } else { legs }
+}
+
+// Returns the legs of its way from section `at` on, which the way has to pass through.
+pub fn Route.legs_from(self, at: Int) -> [Leg] {
+  legs = @legs else return []
+  legs[at - @journey.trip.first..]
 }
 
 pub fn Route.summary(self) -> Text {
