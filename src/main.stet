@@ -14,10 +14,11 @@ data Options {
   out: cli.FileOrDash?,  // save to this file, and print nothing
   report: Bool,          // write the findings as text, in place of the picture
   short: Metres = 600,   // highlight weaves up to this many metres long
+  room: Metres?,         // give each lane change this many metres
 }
 
 Options is cli.Cli {
-  file as "PLAN", out as "-o --out FILE", short as "--short METRES"
+  file as "PLAN", out as "-o --out FILE", short as "--short METRES", room as "--room METRES"
 }
 
 type Failure = refused(Text) | cannot_start(Text) | write_failed(Text)
@@ -56,7 +57,7 @@ fn run(options: Options) {
     fail Failure.refused("line {mistake.line_number}: {mistake.message}")
   }
 
-  found = Study(parsed, options.short)
+  found = Study(parsed, options.short, options.room)
   output = if options.report { report.write(found) } else { picture.draw(found) }
   io.save_or_print(options.out?.path(), add => add(output)) catch e {
     fail Failure.write_failed("can't write the output: {e}")
