@@ -52,7 +52,8 @@ pub fn of_plan(text: Str, short: Metres = 600, room: Metres? = none) -> Drawing 
 }
 
 fn read_svg(svg: Str) -> Drawing {
-  [before, rest] = svg.split_text("<style>").list() else panic("expected one style sheet")
+  sheets = svg.replace("</style>\n<style>", "")
+  [before, rest] = sheets.split_text("<style>").list() else panic("expected one style sheet")
   [style, after] = rest.split_text("</style>").list() else panic("expected one style sheet")
   elements = read_elements("{before}{after}")
   var bands = List<Band>(), lines = List<Stroke>()

@@ -9,7 +9,7 @@ import ./samples
 import ./sketches { End, Errand, LinkKind, Sketch, Stretch }
 import ./study { Study }
 
-data Piece { sweep: Sweep, layer: Int, colour: Text }
+data Piece { sweep: Sweep, layer: Int, colour: Text, is_dotted: Bool }
 
 // One journey's own line. If it ends at a dot, `host` is the number of the one that it runs into.
 data Trace { number: Int, colour: Text, pieces: List<Piece>, host: Int? = none }
@@ -19,8 +19,11 @@ fn is_on_road(drawing: Drawing, y: Int) -> Bool { y < drawing.columns[0].bottom 
 
 // Every piece of a journey's line has to be reached from one number, with no gap on the way.
 fn traces(drawing: Drawing) -> List<Trace> {
-  var loose = drawing.all("path", "journey").flat_map(path => {
-    path.sweeps().map(sweep => Piece { sweep, layer: path.layer, colour: path.get("stroke") })
+  paths = drawing.all("path", "journey") + drawing.all("path", "journey tight")
+  var loose = paths.flat_map(path => {
+    is_dotted = path.get("class") == "journey tight"
+    path.sweeps()
+      .map(sweep => Piece { sweep, layer: path.layer, colour: path.get("stroke"), is_dotted })
   })
 
   var found = List<Trace>()
@@ -395,4 +398,21 @@ test "two usual journeys that enter in one lane keep their own lines until their
   expect legend_endings(drawing) == ["", ", joins 1", ", joins 1"]
   expect dots(drawing).map(dot => dot.number("cx"))
     == [drawing.columns[2].left, drawing.columns[4].left]
+}
+
+test "just the journeys that are too tight are dotted, and the legend words them as the report does" (
+  seed: u64,
+) {
+  for room in 1..=8 {
+    sketch = samples.cramped_sketch(seed +% u64(room))
+    drawing = drawings.of(sketch, room: room)
+    road = plan.parse(sketch.text()).road
+    trips = sketch.journeys().map(errand => models.trip_of(sketch, errand))
+    expect drawing.elements.filter(each => each.tag == "tspan").map(each => each.text)
+      == trips.map(trip => room_models.summary(road, trip, room))
+    for trace in traces(drawing) {
+      is_too_tight = room_models.is_too_tight(road, trips[trace.number - 1], room)
+      expect trace.pieces.all(piece => piece.is_dotted == is_too_tight)
+    }
+  }
 }

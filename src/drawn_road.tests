@@ -130,3 +130,38 @@ test "solid lines, journeys and weaves are styled so that they show" {
   expect drawing.elements.any(element => element.get("class") == class)
   expect styled(drawing, class, property)?.to_float() is some(value) and value >= least
 }
+
+test "with room, the picture says how much, and where each section starts" {
+  text = """
+    section "A" 800m a
+    feed a
+    section "B" 550m a
+    feed a
+    section "C" 1900m a
+    """
+  drawing = drawings.of_plan(text, room: 200)
+  expect drawing.all("text", "note")[0].text.ends_with("Each lane change needs 200 m of room.")
+  expect drawing.all("text", "note middle").map(each => each.text)
+    == ["800 m, starts at 0 m", "550 m, starts at 800 m", "1,900 m, starts at 1,350 m"]
+}
+
+test "room changes no lane's height, shading or label" (seed: u64) {
+  sketch = samples.cramped_sketch(seed)
+  [without, with_room] = [drawings.of(sketch), drawings.of(sketch, room: 1 + Int(seed % 8))].map(
+    drawing => {
+      bands = drawing.bands.map(band => (band.top.start, band.top.end, band.class))
+      (bands, drawing.all("text", "lane").map(label => label.text))
+    }
+  ) else panic("there are two drawings")
+  expect with_room == without
+}
+
+test "a journey that's too tight differs by more than colour, and the key shows how" {
+  drawing = drawings.of(samples.cramped_sketch(0), room: 5)
+  expect styled(drawing, "tight", "stroke-dasharray") == "0.1 8"
+  expect styled(drawing, "tight", "stroke-linecap") == "round"
+  expect styled(drawing, "tight", "stroke-width") == "5"
+  at = drawing.elements.find_where(each => each.text.starts_with("Too tight"))
+    else panic("it's in the key")
+  expect drawing.elements[at - 1].is_a("path", "sample tight")
+}

@@ -134,6 +134,12 @@ fn letter_width(c: Char) -> Int {
 
 pub fn sign_width(name: Str) -> Int { text_width(name, name_size) + 16 }
 
+// Returns what a section's heading says under its name.
+pub fn length_label(study: Study, at: Int) -> Text {
+  length = "{Int(study.road.sections[at].length).with_commas()} m"
+  if study.room is none { length } else { "{length}, starts at {study.starts[at].with_commas()} m" }
+}
+
 pub fn lane_label(name: Str, prospect: Prospect) -> Text {
   var label = among_words(name)
   if prospect.fate is :exit_only { label.add(" · exit only") }
@@ -182,6 +188,7 @@ fn joint_width(road: Road, offsets: [Int], at: Int) -> Int {
 fn section_width(study: Study, assigned: [Track], tail_length: Int, at: Int) -> Int {
   section = study.road.sections[at]
   var width = max(70 + 5 * Int(section.length).isqrt(), text_width(section.name, name_size))
+  if study.room is not none { width = max(width, text_width(length_label(study, at), 12)) }
   var for_changes = 0
   for index, route in study.routes {
     if route.drawn_legs().get(at - route.journey.trip.first) is some(leg) {

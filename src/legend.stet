@@ -12,6 +12,11 @@ table KeyEntry    | meaning: Str {
   change          | "A journey changes lanes"
   join            | "A journey joins another and follows it"
   weave           | "Short section where traffic must cross"
+  too_tight       | "Too tight: no room for its lane changes"
+}
+
+fn KeyEntry.applies_to(self, study: Study) -> Bool {
+  self is not :too_tight or study.room is not none
 }
 
 const key_width = 310
@@ -21,7 +26,8 @@ data Legend { parts: List<Html>, right: Int, bottom: Int }
 
 fn legend(study: Study, top: Int) -> Legend {
   var parts = List<Html>(), right = margin + key_width
-  for row, entry in KeyEntry.all {
+  entries = KeyEntry.all.filter(entry => entry.applies_to(study))
+  for row, entry in entries {
     y = top + row * legend_row
     parts.push(key_sample(entry, y))
     parts.push("<text x='{margin + 40}' y='{y + 4}'>{entry.meaning}</text>\n")
@@ -31,7 +37,7 @@ fn legend(study: Study, top: Int) -> Legend {
   for row, route in study.routes {
     y = top + row * legend_row
     label = "{route.journey.label}: "
-    class = if route.legs is none { "warning" } else { "heading" }
+    class = if route.legs is none or route.fit is :too_tight(_) { "warning" } else { "heading" }
     joins = route.join.map(join => ", joins {join.host + 1}") else ""
     parts.push(badge(Point { x: left, y }, row + 1))
     parts.push(
@@ -41,11 +47,7 @@ fn legend(study: Study, top: Int) -> Legend {
       max(right, left + 18 + layout.text_width(label + route.summary() + joins, layout.name_size))
   }
 
-  Legend {
-    parts,
-    right,
-    bottom: top + legend_row * (max(KeyEntry.all.size, study.routes.size) - 1),
-  }
+  Legend { parts, right, bottom: top + legend_row * (max(entries.size, study.routes.size) - 1) }
 }
 
 fn key_sample(entry: KeyEntry, y: Int) -> Html {
@@ -54,6 +56,7 @@ fn key_sample(entry: KeyEntry, y: Int) -> Html {
     :solid => "{swatch("continuing", y)}<path class='solid' d='M {margin} {y} h 30'/>\n"
     :change => diamond(Point { x: margin + 15, y }, "#fff")
     :join => dot(Point { x: margin + 15, y }, "#fff")
+    :too_tight => "{swatch("continuing", y)}<path class='sample tight' stroke='#fff' d='M {margin + 3} {y} h 25'/>\n"
   }
 }
 

@@ -14,7 +14,8 @@ fn trail_lines(all: [Trail], level: Level) -> List<Html> {
   for trail in all {
     curves = trail.pieces.filter(piece => piece.level == level).map(piece => piece.curve)
     if curves.is_empty() { continue }
-    parts.push("<path class='journey' stroke='{colour(trail.number)}' d='{path(curves)}'/>\n")
+    class = if trail.is_too_tight { "journey tight" } else { "journey" }
+    parts.push("<path class='{class}' stroke='{colour(trail.number)}' d='{path(curves)}'/>\n")
   }
 
   parts

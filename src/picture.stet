@@ -10,11 +10,14 @@ import ./trails { Point, Trail }
 
 const style: Html = embed "style.html"
 
+// This is only for a study that asks for room.
+const room_style: Html = embed "room_style.html"
+
 const columns_top = 78
 
 const dash_period = 22  // A dash and a gap, as in style.html.
 
-const note =
+const directions =
   "Traffic runs from left to right, with the driver's left at the top. Lengths are not to scale."
 
 pub fn draw(study: Study) -> Text {
@@ -23,6 +26,13 @@ pub fn draw(study: Study) -> Text {
   routes = List.filled_by(study.routes.size, index => trails.trace_route(study, page, index))
   traced = routes.filter_map(trail => trail)
   title = study.title else "Lane continuity"
+  note: Text = if study.room is some(room) {
+    "{directions} Each lane change needs {room} m of room."
+  } else {
+    directions
+  }
+
+  styles: Html = if study.room is none { style } else { "{style}{room_style}" }
 
   brackets = weave_brackets(study, page)
 
@@ -49,7 +59,7 @@ pub fn draw(study: Study) -> Text {
   svg: Html = """
     <svg xmlns="http://www.w3.org/2000/svg" width="{width}" height="{height}" viewBox="0 0 {width} {height}">
     <title>{title}</title>
-    {style}<rect class="paper" width="{width}" height="{height}"/>
+    {styles}<rect class="paper" width="{width}" height="{height}"/>
     <text class="title" x="{margin}" y="42">{title}</text>
     <text class="note" x="{margin}" y="62">{note}</text>
     {parts}</svg>
@@ -79,7 +89,7 @@ fn headings(study: Study, page: Layout) -> List<Html> {
     x = page.sections[at].middle()
     parts.push("""
       <text class="heading middle" x="{x}" y="{columns_top + 19}">{section.name}</text>
-      <text class="note middle" x="{x}" y="{columns_top + 35}">{Int(section.length).with_commas()} m</text>
+      <text class="note middle" x="{x}" y="{columns_top + 35}">{layout.length_label(study, at)}</text>
 
       """)
   }

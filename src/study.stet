@@ -14,6 +14,7 @@ import ./weaving { Weave }
 pub data Study {
   title: Text?,
   road: Road,
+  starts: List<Int>,
   prospects: List<List<Prospect>>,
   routes: List<Route>,
   short: Metres,
@@ -75,6 +76,7 @@ pub fn Study.new(plan: Plan, short: Metres, room: Metres? = none) -> Study {
   Study {
     title: plan.title,
     road,
+    starts,
     prospects: continuity.survey(road),
     routes,
     short,

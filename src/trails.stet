@@ -10,7 +10,13 @@ pub data Point { x: Int, y: Int }
 
 // Each piece begins where the one before it ends. `changes` has the middle of each lane change. If
 // it `joins` another trail, it ends on that one's line.
-pub data Trail { number: Int, joins: Bool, pieces: List<Piece> = [], changes: List<Point> = [] }
+pub data Trail {
+  number: Int,
+  joins: Bool,
+  is_too_tight: Bool,
+  pieces: List<Piece> = [],
+  changes: List<Point> = [],
+}
 
 pub fn Trail.start(self) -> Point {
   Point { x: @pieces[0].curve.span.left, y: @pieces[0].curve.start_y }
@@ -26,7 +32,12 @@ pub fn trace_route(study: Study, page: Layout, index: Int) -> Trail? {
   route = study.routes[index]
   legs = try route.legs
   journey = route.journey
-  var trail = Trail { number: index + 1, joins: route.join is not none }
+  var trail = Trail {
+    number: index + 1,
+    joins: route.join is not none,
+    is_too_tight: route.fit is :too_tight(_),
+  }
+
   trail.add_approach(page, index, journey.trip.first, journey.entrance, legs[0].enter)
 
   for step, leg in route.drawn_legs() {
