@@ -15,6 +15,7 @@ pub const lane_width = 48
 pub const half_lane = lane_width / 2
 pub const change_length = 56
 pub const badge_spacing = 20
+pub const caution_width = 28  // A warning mark and the gap between it and its sign.
 pub const name_size = 13
 pub const lane_label_size = 10
 const headings_height = 132
@@ -92,8 +93,8 @@ pub fn Layout.tail(self, at: Int, kind: RampKind) -> Span {
 // Returns how far below the middle of its lanes a route is drawn. However many tracks there are,
 // they stay inside the lane and clear of its label.
 pub fn Layout.track_offset(self, route: Int) -> Int {
-  // A journey's line is 3 pixels wide and a solid line is 4, so they don't even touch.
-  claim result.abs() + 4 <= half_lane
+  // A journey's line is up to 5 pixels wide and a solid line is 4, so they don't even touch.
+  claim result.abs() + 5 <= half_lane
 
   gaps = @track_count - 1
   if gaps == 0 { return 3 }
@@ -206,8 +207,8 @@ fn section_width(study: Study, assigned: [Track], tail_length: Int, at: Int) -> 
   for side in Side.all {
     width = max(
       width,
-      ramp_room(study.road, at - 1, :exit, side, tail_length)
-        + ramp_room(study.road, at, :entrance, side, tail_length),
+      ramp_room(study, at - 1, :exit, side, tail_length)
+        + ramp_room(study, at, :entrance, side, tail_length),
     )
   }
 
@@ -215,12 +216,13 @@ fn section_width(study: Study, assigned: [Track], tail_length: Int, at: Int) -> 
 }
 
 // Returns the room that the tails and signs of some ramps of joint `at` take along the highway.
-fn ramp_room(road: Road, at: Int, kind: RampKind, side: Side, tail_length: Int) -> Int {
-  joint = road.joints.get(at) else return 0
+fn ramp_room(study: Study, at: Int, kind: RampKind, side: Side, tail_length: Int) -> Int {
+  joint = study.road.joints.get(at) else return 0
   var room = 0
   for ramp in joint.ramps {
     if ramp.kind == kind and ramp.side == side {
-      room = max(room, tail_length + sign_width(ramp.name) + 20)
+      mark = if study.warns_of(ramp) { caution_width } else { 0 }
+      room = max(room, tail_length + sign_width(ramp.name) + mark + 20)
     }
   }
 

@@ -1,4 +1,5 @@
-// Lists the journeys under the road, beside a key to the colours and lines.
+// Lists the journeys under the road, beside a key to the colours and lines, and then any
+// movements that lack room.
 part of picture
 
 const legend_row = 24
@@ -12,11 +13,12 @@ table KeyEntry    | meaning: Str {
   change          | "A journey changes lanes"
   join            | "A journey joins another and follows it"
   weave           | "Short section where traffic must cross"
-  too_tight       | "Too tight: no room for its lane changes"
+  too_tight       | "Too tight: a journey that lacks room"
+  caution         | "Ramp of a movement in the list below"
 }
 
 fn KeyEntry.applies_to(self, study: Study) -> Bool {
-  self is not :too_tight or study.room is not none
+  study.room is not none or self is not :too_tight | :caution
 }
 
 const key_width = 310
@@ -50,13 +52,28 @@ fn legend(study: Study, top: Int) -> Legend {
   Legend { parts, right, bottom: top + legend_row * (max(entries.size, study.routes.size) - 1) }
 }
 
+fn Legend.add_movements(edit self, study: Study) {
+  room = study.room else return
+  @bottom += legend_row / 2
+  @add_line("heading", movements.heading(room))
+  if study.lacking_room.is_empty() { @add_line("movement", "none") }
+  for each in study.lacking_room { @add_line("movement", each.text()) }
+}
+
+fn Legend.add_line(edit self, class: Str, text: Str) {
+  @bottom += legend_row
+  @parts.push("<text class='{class}' x='{margin}' y='{@bottom + 4}'>{text}</text>\n")
+  @right = max(@right, margin + layout.text_width(text, layout.name_size))
+}
+
 fn key_sample(entry: KeyEntry, y: Int) -> Html {
   match entry {
     :continuing | :one_change | :several_changes | :stranded | :weave => swatch(entry.name, y)
     :solid => "{swatch("continuing", y)}<path class='solid' d='M {margin} {y} h 30'/>\n"
     :change => diamond(Point { x: margin + 15, y }, "#fff")
+    :caution => caution(Point { x: margin + 15, y })
     :join => dot(Point { x: margin + 15, y }, "#fff")
-    :too_tight => "{swatch("continuing", y)}<path class='sample tight' stroke='#fff' d='M {margin + 3} {y} h 25'/>\n"
+    :too_tight => "{swatch("continuing", y)}<path class='sample tight' stroke='{colour(1)}' d='M {margin + 3} {y} h 25'/>\n"
   }
 }
 

@@ -1,7 +1,7 @@
 // Tries every movement along the highway, whatever journeys the plan lists, and keeps those that
 // have no way with room.
 import ./journeys { Found, Journey }
-import ./road { Metres, Road }
+import ./road { Metres, RampKind, Road }
 import ./routing { Trip }
 import ./tightness
 
@@ -11,11 +11,13 @@ pub type Shortfall = no_way | too_tight(changes: Int, most: Int)
 
 pub data Movement { journey: Journey, shortfall: Shortfall }
 
-pub fn Movement.summary(self) -> Text {
-  match @shortfall {
+pub fn Movement.text(self) -> Text {
+  summary = match @shortfall {
     :no_way => journeys.summarize(none, none)
     :too_tight(changes, most) => journeys.summarize(changes, most)
   }
+
+  "{@journey.label}: {summary}"
 }
 
 pub fn heading(room: Metres) -> Text { "Movements without {room} m for each lane change" }
@@ -55,4 +57,15 @@ pub fn without_room(road: Road, room: Metres) -> List<Movement> {
   }
 
   movements
+}
+
+// Returns the kind and name of each ramp that one of the movements starts or ends on.
+pub fn named_ramps(movements: [Movement]) -> Set<(RampKind, Text)> {
+  var named = Set<(RampKind, Text)>()
+  for movement in movements {
+    if movement.journey.entrance is some(ramp) { _ = named.add((ramp.kind, ramp.name)) }
+    if movement.journey.exit is some(ramp) { _ = named.add((ramp.kind, ramp.name)) }
+  }
+
+  named
 }

@@ -49,6 +49,16 @@ fn diamond(at: Point, fill: Str) -> Html {
   "<polygon class='mark change' fill='{fill}' points='{x - 8},{y} {x},{y - 8} {x + 8},{y} {x},{y + 8}'/>\n"
 }
 
+// A triangle with an exclamation mark.
+fn caution(at: Point) -> Html {
+  Point { x, y } = at
+  """
+    <polygon class="caution" points="{x - 11},{y + 10} {x},{y - 10} {x + 11},{y + 10}"/>
+    <path class="exclamation" d="M {x} {y - 3} v 5 m 0 4 v 0.1"/>
+
+    """
+}
+
 fn badge(at: Point, number: Int) -> Html {
   """
     <circle class="mark" cx="{at.x}" cy="{at.y}" r="9" fill="{colour(number)}"/>

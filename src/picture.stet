@@ -3,6 +3,7 @@ part legend, overlays
 
 import markup
 import ./layout { Layout, Span, margin }
+import ./movements
 import ./pavement { Curve, Pavement, Strip }
 import ./road { Level, Ramp }
 import ./study { Study }
@@ -48,7 +49,8 @@ pub fn draw(study: Study) -> Text {
   parts.append(signs(study, page))
   parts.append(trail_marks(traced))
 
-  key = legend(study, below_brackets(page, brackets) + margin)
+  var key = legend(study, below_brackets(page, brackets) + margin)
+  key.add_movements(study)
   parts.append(key.parts)
 
   var right = max(key.right, page.sections[study.road.joints.size].right)
@@ -161,22 +163,25 @@ fn lane_labels(study: Study, page: Layout) -> List<Html> {
 fn signs(study: Study, page: Layout) -> List<Html> {
   var parts = List<Html>()
   for at, joint in study.road.joints {
-    for ramp in joint.ramps { parts.push(sign(page, at, ramp)) }
+    for ramp in joint.ramps { parts.push(sign(page, at, ramp, study.warns_of(ramp))) }
   }
 
   parts
 }
 
-// A ramp's name stands at its far end.
-fn sign(page: Layout, at: Int, ramp: Ramp) -> Html {
+// A ramp's name stands at its far end, and any warning mark beyond that.
+fn sign(page: Layout, at: Int, ramp: Ramp, is_warned_of: Bool) -> Html {
   y = ramp.connections.sum(each => pavement.tail(page, at, ramp, each).start_y)
     / ramp.connections.size
   tail = page.tail(at, ramp.kind)
   width = layout.sign_width(ramp.name)
   left = if ramp.kind is :exit { tail.right + 8 } else { tail.left - 8 - width }
+  beyond = layout.caution_width / 2 + 2
+  x = if ramp.kind is :exit { left + width + beyond } else { left - beyond }
+  mark: Html = if is_warned_of { caution(Point { x, y }) } else { "" }
   """
     <g class="{ramp.kind.name}"><rect x="{left}" y="{y - 12}" width="{width}" height="24" rx="5"/>
     <text class="middle" x="{left + width / 2}" y="{y + 5}">{ramp.name}</text></g>
-
+    {mark}
     """
 }

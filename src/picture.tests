@@ -83,7 +83,7 @@ test "any road can be drawn, with a label for each lane" (seed: u64) {
 }
 
 test "nothing is cut off by the edge of the page, or hidden by the paper" (seed: u64) {
-  drawing = drawings.of(samples.random_sketch(seed), 1200)
+  drawing = drawings.of(samples.random_sketch(seed), 1200, each(none, 300))
   svg = drawing.elements[0]
   expect svg.get("viewBox") == "0 0 {svg.number("width")} {svg.number("height")}"
   expect drawing.elements[1].tag == "title" and drawing.elements[2].is_a("rect", "paper")

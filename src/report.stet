@@ -30,7 +30,7 @@ pub fn write(study: Study) -> Text {
   if study.room is some(room) {
     out.add("\n{movements.heading(room)}\n")
     if study.lacking_room.is_empty() { out.add("  none\n") }
-    for each in study.lacking_room { out.add("  {each.journey.label}: {each.summary()}\n") }
+    for each in study.lacking_room { out.add("  {each.text()}\n") }
   }
 
   out

@@ -4,7 +4,7 @@ import ./continuity { Prospect }
 import ./journeys { Journey }
 import ./movements { Movement }
 import ./plan { Plan }
-import ./road { Metres, Road }
+import ./road { Metres, Ramp, RampKind, Road }
 import ./routing { Leg }
 import ./spaced_routing
 import ./spacing { LaneChange }
@@ -22,6 +22,7 @@ pub data Study {
   room: Metres?,
   // The movements that have no way with room. There are none if no room was asked for.
   lacking_room: List<Movement>,
+  warned_ramps: Set<(RampKind, Text)>,
 }
 
 // Whether a journey's lane changes have room. It's unmeasured if no room was asked for, or if
@@ -73,6 +74,8 @@ pub fn Study.new(plan: Plan, short: Metres, room: Metres? = none) -> Study {
   starts = road.starts()
   var routes = plan.journeys.map(journey => find_route(road, starts, journey, room))
   if plan.has_usual_journeys { confluence.add_joins(edit routes, room is not none) }
+  lacking_room = room.map(length => movements.without_room(road, length)) else []
+  warned_ramps = movements.named_ramps(lacking_room)
   Study {
     title: plan.title,
     road,
@@ -82,9 +85,12 @@ pub fn Study.new(plan: Plan, short: Metres, room: Metres? = none) -> Study {
     short,
     weaves: weaving.find_weaves(road, short),
     room,
-    lacking_room: if room is some(length) { movements.without_room(road, length) } else { [] },
+    lacking_room,
+    warned_ramps,
   }
 }
+
+pub fn Study.warns_of(self, ramp: Ramp) -> Bool { @warned_ramps.has((ramp.kind, ramp.name)) }
 
 // Returns the legs that the route's own line shows.
 pub fn Route.drawn_legs(self) -> [Leg] {
