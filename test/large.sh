@@ -24,3 +24,28 @@ awk 'BEGIN {
 [ "$(wc -c < picture.svg)" -lt 20000000 ]
 [ "$(grep -c 'class="weave"' picture.svg)" = 999 ]
 [ "$(tail -n 1 picture.svg)" = '</svg>' ]
+
+# With room, 500 sections have to take only seconds. Each has an entrance on the left and an exit on
+# the right, so there are 125,000 movements, and all those between two ramps take three changes.
+awk 'BEGIN {
+  for (at = 0; at < 500; at++) {
+    printf "section \"S%d\" 250m a : b : c : d\n", at
+    if (at == 499) break
+    print "feed a b c d"
+    printf "entrance left \"E%d\" to a\nexit right \"X%d\" from d\n", at, at
+  }
+}' > plan
+
+timeout 20 "$PROGRAM" plan --report --room 200 > report
+[ "$(grep -c ': 3 lane changes, too tight (83 m at most)$' report)" = 498 ]
+[ "$(grep -c ': 3 lane changes, too tight (166 m at most)$' report)" = 497 ]
+[ "$(grep -c 'too tight' report)" = 995 ]
+
+timeout 20 "$PROGRAM" plan --room 200 -o picture.svg
+[ "$(grep -c 'too tight' picture.svg)" = 995 ]
+[ "$(grep -c 'class="caution"' picture.svg)" = 997 ]  # The key has one too.
+
+# Every movement between two ramps is too tight for the most room that can be asked for.
+timeout 60 "$PROGRAM" plan --report --room 1000000000 > report
+[ "$(grep -c 'too tight' report)" = 124251 ]
+grep -qx '  E0 → X498: 3 lane changes, too tight (41500 m at most)' report

@@ -32,6 +32,23 @@ section "C" 1m a
 END
 }
 
+# Draws a road on which a journey and a movement are too tight, with the longest of distances.
+draw_with_room() {
+  "$PROGRAM" - --room 1000000000 <<END
+section "A" 1000000000m a
+feed a
+entrance right "$1" to c
+section "B" 1m a : b : c
+feed a
+exit left "$1" from a
+entrance left "$1$1" to a bridge
+section "C" 1m a | b
+feed a
+exit right "$1$1" from b
+section "D" 1m a
+END
+}
+
 # Prints a long name for each character that a lane can have from ASCII, and from the Latin-1, Greek
 # and Cyrillic alphabets.
 long_names() {
@@ -49,6 +66,7 @@ long_names() {
 {
   echo '<!doctype html><meta charset="utf-8"><body>'
   long_names | while read -r name; do draw "$name"; done
+  for name in i WWWWWWWWWWWWWWWWWWWWWWWWWWWWWWWWWWWWWWWW עכו; do draw_with_room "$name"; done
 
   # Hebrew, Arabic, Syriac, Thaana, N'Ko, and the presentation forms of the first two.
   for name in עכו عمان ܐܪܡ މލ ߒߞߏ שׁשׂ ﻣﺼﺮ; do draw "$name"; done
@@ -75,7 +93,7 @@ for (const svg of pictures) {
   for (const text of all('text')) {
     check(text, inside(text.getBBox(), svg.viewBox.baseVal), 'runs off the page')
     check(text, isInOrder(text), 'is out of order')
-    const others = all('text, .change').filter(other => other != text)
+    const others = all('text, .change, .caution').filter(other => other != text)
     check(text, !others.some(other => overlap(text.getBBox(), other.getBBox())), 'is overlapped')
   }
 
@@ -84,7 +102,7 @@ for (const svg of pictures) {
     check(text, inside(text.getBBox(), sign.getBBox()), 'runs off its sign')
   }
 
-  for (const text of all('text.heading, text.lane')) {
+  for (const text of all('text.heading.middle, text.note.middle, text.lane')) {
     const fits = all('.column').some(column => inside(text.getBBox(), column.getBBox()))
     check(text, fits, 'runs out of its section')
   }
@@ -99,4 +117,4 @@ END
 # The page is the one that was just written, and Chromium's own sandbox doesn't start as root.
 timeout 120 chromium --headless --no-sandbox --disable-gpu --user-data-dir=profile \
   --dump-dom page.html > measured 2> errors || { cat errors; exit 1; }
-grep -qx '562 pictures, 0 faults' measured || { head -n 20 measured; exit 1; }
+grep -qx '565 pictures, 0 faults' measured || { head -n 20 measured; exit 1; }

@@ -34,6 +34,19 @@ feed a b c d e
 entrance left "Late" to a bridge
 section "D" 300m a : b : c : d : e
 END
+
+  # This one has a journey that's too tight, and warning marks.
+  "$PROGRAM" - --room 300 <<'END' | sed 's/^<svg /<svg class="room" /'
+section "Quay" 900m a : b
+feed a b
+entrance right "Mill Road" to c
+section "Weir" 200m a | b : c
+feed a b
+exit right "Port" from c
+section "Moor" 700m a : b
+journey from "Mill Road" to end
+journey from start lane a to end
+END
   cat <<'END'
 <script>
 // The page's load event waits for these images.
@@ -70,13 +83,20 @@ const findings = [
   ['.mark', 80, () => 20],
 ]
 
+const roomFindings = [
+  ['.tight', 80, line => 1.5 * line.getTotalLength()],
+  ['.caution', 80, () => 150],
+  ['.exclamation', 80, () => 15],
+]
+
 // Journeys that join at the same place have their dots on top of each other.
 const areOneDot = (a, b) => a.matches('.join') && b.matches('.join')
   && ['cx', 'cy'].every(name => a.getAttribute(name) == b.getAttribute(name))
 
 const faults = []
 const pictures = [...document.querySelectorAll('svg')].map(svg => {
-  const trials = findings.flatMap(([selector, contrast, least]) => {
+  const expected = svg.matches('.room') ? [...findings, ...roomFindings] : findings
+  const trials = expected.flatMap(([selector, contrast, least]) => {
     const elements = [...svg.querySelectorAll(selector)]
     if (elements.length == 0) faults.push(`a picture has no ${selector}`)
     return elements.map(element => {
@@ -88,6 +108,15 @@ const pictures = [...document.querySelectorAll('svg')].map(svg => {
       return { name, needed, contrast, without }
     })
   })
+
+  // A journey that's too tight has to differ from a plain line of the same colour.
+  for (const line of svg.querySelectorAll('.journey.tight')) {
+    line.classList.remove('tight')
+    const without = snapshot(svg)
+    line.classList.add('tight')
+    trials.push({ name: 'the dots', needed: line.getTotalLength() / 2, contrast: 80, without })
+  }
+
   return { image: snapshot(svg), trials }
 })
 
