@@ -146,8 +146,16 @@ pub fn trip_between(from: Found, to: Found) -> Trip {
   Trip { first: from.section, last: to.section, start_lanes: from.lanes, end_lanes: to.lanes }
 }
 
+pub spec fn are_in_order(ends: [Found]) -> Bool {
+  every later in 0..ends.size {
+    every earlier in 0..later { ends[earlier].section <= ends[later].section }
+  }
+}
+
 // Lists the start of the highway, and then each entrance.
 pub fn origins(road: Road) -> List<Found> {
+  claim are_in_order(result)
+
   [highway_end(road, :entrance)] + ramp_ends(road, :entrance)
 }
 
@@ -169,9 +177,14 @@ fn ramp_end(at: Size, ramp: Ramp) -> Found {
 }
 
 fn ramp_ends(road: Road, kind: RampKind) -> List<Found> {
+  claim are_in_order(result)
+
   var ends = List<Found>()
   for at, joint in road.joints {
+    spec section = if kind is :entrance { at + 1 } else { at }
     for ramp in joint.ramps {
+      invariant are_in_order(ends) and every end in ends { end.section <= section }
+
       if ramp.kind == kind { ends.push(ramp_end(at, ramp)) }
     }
   }

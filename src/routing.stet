@@ -10,6 +10,17 @@ import ./road { Joint, Road, Section }
 pub data Trip { first: Size, last: Size, start_lanes: List<Int>, end_lanes: List<Int> }
   where first <= last
 
+// The trips have the same end, and are in the order of their first sections.
+pub spec fn share_destination(trips: [Trip]) -> Bool {
+  every later in 0..trips.size {
+    every earlier in 0..later + 1 { is_tail_of(trips[later], trips[earlier]) }
+  }
+}
+
+pub spec fn is_tail_of(trip: Trip, whole: Trip) -> Bool {
+  whole.first <= trip.first and trip.last == whole.last and trip.end_lanes == whole.end_lanes
+}
+
 // The lanes in which a driver enters and leaves one section.
 pub data Leg { enter: Int, leave: Int }
 
@@ -228,15 +239,17 @@ pub fn best_way(road: Road, trip: Trip) -> List<Leg>? {
     }
   }
 
-  best_way_by(road, trip, best_choices(road, trip))
+  best_way_by(road, trip, best_choices(road, trip), trip)
 }
 
-// Finds the best way by choices that are already known. They may be the last ones of a longer trip
-// to the same destination.
-pub fn best_way_by(road: Road, trip: Trip, all: [Choices]) -> List<Leg>? {
-  proved require is_solved(road, trip, all, 0)
+// Finds a trip's best way by the choices that are `known` for a `whole` one, which has the same
+// destination and may start earlier.
+pub fn best_way_by(road: Road, whole: Trip, known: [Choices], trip: Trip) -> List<Leg>? {
+  proved require is_solved(road, whole, known, 0) and is_tail_of(trip, whole)
   claim is_best(road, trip, result)
 
+  all = known[trip.first - whole.first..]
+  prove is_solved(road, trip, all, 0)
   start = choose_start(trip, all[0].entering)
   prove every other: List<Leg> {
     if is_permitted(road, trip, other) { is_at_most(start, total_changes(other)) }

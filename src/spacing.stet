@@ -4,7 +4,7 @@
 // it leaves until then. A change may be under way at a joint. The number `begun` is then how many
 // of its metres lie before the joint, and is negative for a change to the left. Otherwise it's 0.
 import ./road { Connection, Metres, Road, Section }
-import ./routing { Leg, Trip, crosses_only_dashes, distance, is_fed, is_permitted, total_changes }
+import ./routing { Leg, Trip, crosses_only_dashes, distance, is_permitted, total_changes }
 
 // `begun[i]` is for the start of `legs[i]`, and there's one more for the end of the last leg.
 pub data Way { legs: List<Leg>, begun: List<Int> }
@@ -31,29 +31,31 @@ pub spec fn fits(length: Int, room: Int, leg: Leg, before: Int, after: Int) -> B
     }
 }
 
-// Lane `from` and the one on its `side` feed on across joint `at` as lane `to` and the one on its
-// `side`. They're on one level, with a dashed line between them in both sections.
-pub spec fn run_side_by_side(road: Road, at: Int, from: Int, to: Int, side: Int) -> Bool {
-  0 <= at < road.joints.size
-    and crosses_only_dashes(road.sections[at], from, from + side)
-    and crosses_only_dashes(road.sections[at + 1], to, to + side)
-    and any own in road.joints[at].feeds {
-      own.from == from and own.to == to and any other in road.joints[at].feeds {
-        other.from == from + side and other.to == to + side and other.level == own.level
-      }
-    }
-}
-
 pub spec fn can_cross(section: Section, room: Int, leg: Leg, before: Int, after: Int) -> Bool {
   crosses_only_dashes(section, leg.enter, leg.leave)
     and fits(section.length, room, leg, before, after)
 }
 
+// Another feed of joint `at` runs along this one's `side`, on its level, with a dashed line between
+// them in both sections.
+pub spec fn has_feed_beside(road: Road, at: Int, feed: Connection, side: Int) -> Bool {
+  0 <= at < road.joints.size
+    and crosses_only_dashes(road.sections[at], feed.from, feed.from + side)
+    and crosses_only_dashes(road.sections[at + 1], feed.to, feed.to + side)
+    and any other in road.joints[at].feeds {
+      other.from == feed.from + side and other.to == feed.to + side and other.level == feed.level
+    }
+}
+
+pub spec fn carries(road: Road, at: Int, feed: Connection, begun: Int) -> Bool {
+  begun == 0 or has_feed_beside(road, at, feed, if begun < 0 { -1 } else { 1 })
+}
+
 // A driver can go from lane `from` to lane `to` across joint `at`, with `begun` behind them.
 pub spec fn goes_on(road: Road, at: Int, from: Int, to: Int, begun: Int) -> Bool {
-  0 <= at < road.joints.size
-    and is_fed(road.joints[at], from, to)
-    and (begun == 0 or run_side_by_side(road, at, from, to, if begun < 0 { -1 } else { 1 }))
+  0 <= at < road.joints.size and any feed in road.joints[at].feeds {
+    feed.from == from and feed.to == to and carries(road, at, feed, begun)
+  }
 }
 
 // The way is permitted, and each of its changes has `room` metres to itself within the trip.
@@ -115,7 +117,7 @@ pub fn begun_before(length: Metres, room: Metres, leg: Leg, after: Int) -> Int? 
 // A driver can follow this feed of joint `at` with `begun` of a change behind them.
 pub fn can_follow(road: Road, at: Int, feed: Connection, begun: Int) -> Bool {
   proved require 0 <= at < road.joints.size and road.joints[at].feeds.has(feed)
-  claim if result { goes_on(road, at, feed.from, feed.to, begun) }
+  claim result == carries(road, at, feed, begun)
 
   if begun == 0 { return true }
   beside = Connection { ..feed, from: feed.from + begun.sign(), to: feed.to + begun.sign() }

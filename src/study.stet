@@ -33,10 +33,29 @@ pub type Fit = unmeasured | roomy(changes: List<LaneChange>) | too_tight(most: I
 // `join`.
 pub data Route { journey: Journey, legs: List<Leg>?, fit: Fit = :unmeasured, join: Join? = none }
 
+// A route has the best way with room if there's one. Otherwise it has the best way of all, and is
+// too tight if that exists.
+pub spec fn is_best_route(road: Road, room: Metres?, route: Route) -> Bool {
+  trip = route.journey.trip
+  length = room else return route.fit is :unmeasured and routing.is_best(road, trip, route.legs)
+  match route.fit {
+    :roomy(_) => route.legs is some(legs) and spacing.is_best_with_room(road, trip, length, legs)
+    :too_tight(most) => route.legs is not none
+      and routing.is_best(road, trip, route.legs)
+      and not spacing.some_way_has_room(road, trip, length)
+      and tightness.is_most_room(road, trip, length, most)
+    :unmeasured => route.legs is none and routing.is_best(road, trip, none)
+  }
+}
+
 fn find_route(road: Road, starts: [Int], journey: Journey, room: Metres?) -> Route {
+  claim result.journey == journey and result.join is none and is_best_route(road, room, result)
+
   trip = journey.trip
   length = room else return Route { journey, legs: routing.best_way(road, trip) }
   if spaced_routing.best_way(road, trip, length) is some(way) {
+    spec found = spacing.AnyWay { legs: way.legs, begun: way.begun }
+    prove spacing.has_room(road, trip, length, found.legs, found.begun)
     return Route {
       journey,
       legs: way.legs,
@@ -54,18 +73,24 @@ pub fn Study.new(plan: Plan, short: Metres, room: Metres? = none) -> Study {
   // Each of the plan's journeys is shown, in order, with its own best way on the plan's road.
   claim result.road == plan.road and result.routes.size == plan.journeys.size
   claim every i, route in result.routes {
-    route.journey == plan.journeys[i] and routing.is_best(plan.road, route.journey.trip, route.legs)
+    route.journey == plan.journeys[i] and is_best_route(plan.road, room, route)
   }
 
   // Listed journeys are drawn in full. The usual ones share a line wherever they enter a lane
-  // together.
+  // together, and with room, also have the same way from there.
   claim if plan.has_usual_journeys {
-    confluence.are_drawn_once(result.routes)
+    confluence.are_drawn_once(result.routes, room is not none)
   } else {
     every route in result.routes { route.join is none }
   }
 
-  claim every i in 0..result.routes.size { confluence.is_carried_on(result.routes, i) }
+  claim every i in 0..result.routes.size {
+    confluence.is_carried_on(result.routes, i, room is not none)
+  }
+
+  claim if room is some(length) {
+    movements.are_all_lacking(plan.road, length, result.lacking_room)
+  }
 
   claim result.prospects.size == plan.road.sections.size
   claim every at, lanes in result.prospects { continuity.marks_through_lanes(plan.road, at, lanes) }
@@ -100,6 +125,8 @@ pub fn Route.drawn_legs(self) -> [Leg] {
 
 // Returns the legs of its way from section `at` on, which the way has to pass through.
 pub fn Route.legs_from(self, at: Int) -> [Leg] {
+  claim result == confluence.rest_of(self, at)
+
   legs = @legs else return []
   legs[at - @journey.trip.first..]
 }
