@@ -58,6 +58,11 @@ pub spec fn is_covered(
 }
 
 pub fn Movement.text(self) -> Text {
+  claim match @shortfall {
+    :no_way => result == @journey.label + ": no permitted way"
+    :too_tight(changes, most) => result == @journey.label + ": " + journeys.too_tight(changes, most)
+  }
+
   summary = match @shortfall {
     :no_way => journeys.summarize(none, none)
     :too_tight(changes, most) => journeys.summarize(changes, most)

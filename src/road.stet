@@ -87,8 +87,16 @@ pub data Road { sections: List<Section>, joints: List<Joint> }
       }
     }
 
+pub spec fn are_starts(road: Road, starts: [Int]) -> Bool {
+  starts.size == road.sections.size + 1 and starts[0] == 0 and every at in 0..road.sections.size {
+    starts[at + 1] == starts[at] + road.sections[at].length
+  }
+}
+
 // Returns how far each section is from the start of the highway, and then how far its end is.
 pub fn Road.starts(self) -> List<Int> {
+  claim are_starts(self, result)
+
   var starts: List<Int> = [0]
   for at, section in @sections { starts.push(starts[at] + section.length) }
   starts

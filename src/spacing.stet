@@ -126,15 +126,53 @@ pub fn can_follow(road: Road, at: Int, feed: Connection, begun: Int) -> Bool {
     and road.joints[at].feeds.has(beside)
 }
 
+// No driver is asked to make two changes at once, to hurry one, or to make one outside the metres
+// from `low` to `high`. Each change's last metre is in the section that it counts in.
+pub spec fn are_spaced(
+  changes: [LaneChange],
+  starts: [Int],
+  room: Int,
+  low: Int,
+  high: Int,
+) -> Bool {
+  every i, change in changes {
+    change.end - change.start == room
+      and (if i == 0 { low } else { changes[i - 1].end }) <= change.start
+      and change.end <= high
+      and 0 <= change.at < starts.size - 1
+      and starts[change.at] < change.end <= starts[change.at + 1]
+  }
+}
+
+spec fn last_end(changes: [LaneChange], low: Int) -> Int { changes.last()?.end else low }
+
 // Lists the changes of a way that begins in section `first`. `starts` has each section's distance
 // from the start of the highway.
 pub fn Way.lane_changes(self, starts: [Int], first: Int, room: Metres) -> List<LaneChange> {
+  proved require 0 <= first and first + @legs.size < starts.size and @begun.size == @legs.size + 1
+  proved require @begun[0] == 0 and every i in 0..@legs.size {
+    starts[first + i] < starts[first + i + 1]
+      and fits(starts[first + i + 1] - starts[first + i], room, @legs[i], @begun[i], @begun[i + 1])
+  }
+
+  claim result.size == total_changes(@legs)
+  claim are_spaced(result, starts, room, starts[first], starts[first + @legs.size])
+
   var changes = List<LaneChange>()
   for step, leg in @legs {
+    invariant changes.size == total_changes(@legs[..step])
+    invariant are_spaced(changes, starts, room, starts[first], starts[first + step])
+    invariant last_end(changes, starts[first]) <= starts[first + step] - distance(0, @begun[step])
+
     at = first + step
     unfinished = @begun[step + 1].abs()
     side = (leg.leave - leg.enter).sign()
     for done in 0..leg.changes() {
+      invariant changes.size == total_changes(@legs[..step]) + done
+      invariant are_spaced(changes, starts, room, starts[first], starts[at + 1])
+      invariant last_end(changes, starts[first])
+        <= starts[at + 1] - unfinished - (distance(leg.enter, leg.leave) - done) * room
+
       start = starts[at + 1] - unfinished - (leg.changes() - done) * room
       from = leg.enter + done * side
       changes.push(LaneChange { at, from, to: from + side, start, end: start + room })

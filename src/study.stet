@@ -4,7 +4,7 @@ import ./continuity { Prospect }
 import ./journeys { Journey }
 import ./movements { Movement }
 import ./plan { Plan }
-import ./road { Metres, Ramp, RampKind, Road }
+import ./road { Metres, Ramp, RampKind, Road, are_starts }
 import ./routing { Leg }
 import ./spaced_routing
 import ./spacing { LaneChange }
@@ -48,8 +48,20 @@ pub spec fn is_best_route(road: Road, room: Metres?, route: Route) -> Bool {
   }
 }
 
+pub spec fn has_spaced_changes(starts: [Int], room: Metres?, route: Route) -> Bool {
+  :roomy(changes) = route.fit else return true
+  trip = route.journey.trip
+  room is some(length)
+    and route.legs is some(legs)
+    and changes.size == routing.total_changes(legs)
+    and trip.last + 1 < starts.size
+    and spacing.are_spaced(changes, starts, length, starts[trip.first], starts[trip.last + 1])
+}
+
 fn find_route(road: Road, starts: [Int], journey: Journey, room: Metres?) -> Route {
+  proved require are_starts(road, starts)
   claim result.journey == journey and result.join is none and is_best_route(road, room, result)
+  claim has_spaced_changes(starts, room, result)
 
   trip = journey.trip
   length = room else return Route { journey, legs: routing.best_way(road, trip) }
@@ -76,6 +88,9 @@ pub fn Study.new(plan: Plan, short: Metres, room: Metres? = none) -> Study {
     route.journey == plan.journeys[i] and is_best_route(plan.road, room, route)
   }
 
+  claim are_starts(plan.road, result.starts)
+  claim every route in result.routes { has_spaced_changes(result.starts, room, route) }
+
   // Listed journeys are drawn in full. The usual ones share a line wherever they enter a lane
   // together, and with room, also have the same way from there.
   claim if plan.has_usual_journeys {
@@ -88,8 +103,14 @@ pub fn Study.new(plan: Plan, short: Metres, room: Metres? = none) -> Study {
     confluence.is_carried_on(result.routes, i, room is not none)
   }
 
+  // The movements are just those that have no way with room.
   claim if room is some(length) {
     movements.are_all_lacking(plan.road, length, result.lacking_room)
+      and every from in journeys.origins(plan.road) {
+        every to in journeys.destinations(plan.road) {
+          movements.is_covered(plan.road, length, from, to, result.lacking_room)
+        }
+      }
   }
 
   claim result.prospects.size == plan.road.sections.size
