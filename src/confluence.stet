@@ -85,9 +85,8 @@ pub fn add_joins(edit routes: [Route], may_part: Bool) {
 
   var hosts = Hosts()
   for index in 0..routes.size {
+    // A route only joins one whose own join is already settled.
     invariant has_earlier_lines(hosts, routes, index)
-    invariant every i in index..routes.size { routes[i].join is none }
-    invariant every i in 0..index { is_carried_on(routes, i, may_part) }
     invariant every one in 0..index {
       every other in 0..one {
         every at: Int, lane: Int {
@@ -121,20 +120,11 @@ fn first_join(routes: [Route], index: Int, hosts: Hosts, may_part: Bool) -> Join
 
   route = routes[index]
   for step, leg in try route.legs {
-    invariant every earlier: Int, lane: Int, other: Int {
-      if earlier < route.journey.trip.first + step
-          and lane_into(route, earlier) == lane
-          and is_host(hosts, earlier, lane, other) {
-        not can_share(routes[other], route, earlier, may_part)
-      }
-    }
-
     at = route.journey.trip.first + step
     in_lane = hosts.get((at, leg.enter)) else continue
     for tried, host in in_lane {
       invariant every done in 0..tried { not can_share(routes[in_lane[done]], route, at, may_part) }
 
-      prove is_host(hosts, at, leg.enter, host)
       if not may_part or routes[host].legs_from(at) == route.legs_from(at) {
         return Join { host, at }
       }

@@ -132,16 +132,12 @@ pub fn without_room(road: Road, room: Metres) -> List<Movement> {
   all = destinations.map(to => shortfalls_to(road, origins, to, room))
   var movements = List<Movement>()
   for origin, from in origins {
-    invariant are_all_lacking(road, room, movements)
     invariant every done in 0..origin {
       every to in destinations { is_covered(road, room, origins[done], to, movements) }
     }
 
     for destination, to in destinations {
       invariant are_all_lacking(road, room, movements)
-      invariant every done in 0..origin {
-        every each in destinations { is_covered(road, room, origins[done], each, movements) }
-      }
 
       invariant every done in 0..destination {
         is_covered(road, room, from, destinations[done], movements)

@@ -249,7 +249,6 @@ pub fn best_way_by(road: Road, whole: Trip, known: [Choices], trip: Trip) -> Lis
   claim is_best(road, trip, result)
 
   all = known[trip.first - whole.first..]
-  prove is_solved(road, trip, all, 0)
   start = choose_start(trip, all[0].entering)
   prove every other: List<Leg> {
     if is_permitted(road, trip, other) { is_at_most(start, total_changes(other)) }

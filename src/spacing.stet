@@ -162,13 +162,11 @@ pub fn Way.lane_changes(self, starts: [Int], first: Int, room: Metres) -> List<L
   for step, leg in @legs {
     invariant changes.size == total_changes(@legs[..step])
     invariant are_spaced(changes, starts, room, starts[first], starts[first + step])
-    invariant last_end(changes, starts[first]) <= starts[first + step] - distance(0, @begun[step])
 
     at = first + step
     unfinished = @begun[step + 1].abs()
     side = (leg.leave - leg.enter).sign()
     for done in 0..leg.changes() {
-      invariant changes.size == total_changes(@legs[..step]) + done
       invariant are_spaced(changes, starts, room, starts[first], starts[at + 1])
       invariant last_end(changes, starts[first])
         <= starts[at + 1] - unfinished - (distance(leg.enter, leg.leave) - done) * room

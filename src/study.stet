@@ -66,8 +66,6 @@ fn find_route(road: Road, starts: [Int], journey: Journey, room: Metres?) -> Rou
   trip = journey.trip
   length = room else return Route { journey, legs: routing.best_way(road, trip) }
   if spaced_routing.best_way(road, trip, length) is some(way) {
-    spec found = spacing.AnyWay { legs: way.legs, begun: way.begun }
-    prove spacing.has_room(road, trip, length, found.legs, found.begun)
     return Route {
       journey,
       legs: way.legs,

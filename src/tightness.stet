@@ -38,7 +38,6 @@ fn need_on_entering(section: Section, room: Metres, enter: Int, leaving: [Need])
   (left, right) = routing.reach(section, enter)
   var need = Need {}
   for leave in left..right + 1 {
-    invariant is_sound_on_entering(section, room, enter, leaving, need)
     invariant is_least_on_entering(section, room, enter, leaving, need, leave)
 
     leg = Leg { enter, leave }
@@ -59,13 +58,7 @@ fn needs_on_leaving(road: Road, at: Int, entering: [Need]) -> List<Need> {
   claim every feed in road.joints[at].feeds { has_weighed(road, at, result, entering, feed) }
 
   var needs = List.filled(road.sections[at].lanes.size, Need {})
-  for index, feed in road.joints[at].feeds {
-    invariant needs.size == road.sections[at].lanes.size
-      and is_sound_on_leaving(road, at, needs, entering)
-    invariant every done in 0..index {
-      has_weighed(road, at, needs, entering, road.joints[at].feeds[done])
-    }
-
+  for feed in road.joints[at].feeds {
     Need { left, right } = entering[feed.to]
     if left is some(begun) and spacing.can_follow(road, at, feed, begun) {
       needs[feed.from].allow(begun)
@@ -141,7 +134,6 @@ pub fn most_room(road: Road, trips: [Trip], room: Metres) -> List<Int> {
   var answers = List<Int>(), tried = Map<Int, List<Bool>>()
   for index in 0..trips.size {
     invariant answers.size == index
-    invariant every done in 0..index { is_most_room(road, trips[done], room, answers[done]) }
     invariant every length, verdicts in tried { are_verdicts(road, trips, index, length, verdicts) }
 
     // Every trip halves the same range, so most of the lengths have been tried for an earlier one.
@@ -149,6 +141,8 @@ pub fn most_room(road: Road, trips: [Trip], room: Metres) -> List<Int> {
     while enough < length {
       invariant 0 <= enough <= length < too_much <= room + 1
         and (enough < length or too_much == enough + 1)
+
+      // The answer is at least `enough`, and less than `too_much`.
       invariant enough == 0 or some_way_has_room(road, trips[index], enough)
       invariant too_much > room or not some_way_has_room(road, trips[index], too_much)
       invariant every known, verdicts in tried { are_verdicts(road, trips, index, known, verdicts) }

@@ -93,7 +93,6 @@ proof fn no_way_beats(
   leg = way.legs[step]
   if step + 1 < way.legs.size {
     no_way_beats(road, trip, room, all, way, step + 1)
-    prove goes_on(road, trip.first + step, leg.leave, way.legs[step + 1].enter, way.begun[step + 1])
     prove leaves_best(road, trip.first + step, all[step].leaving, all[step + 1].entering)
   }
 

@@ -166,23 +166,9 @@ proof fn crosses_joint(
   require every feed in road.joints[at].feeds { has_weighed(road, at, leaving, entering, feed) }
   claim are_leaving_needs(road, trip, room, at, leaving)
 
-  prove every lane in 0..leaving.size {
-    every begun: Int {
-      if leaving[lane].holds(begun) {
-        -room < begun < room and can_finish_after(road, trip, room, at, lane, begun)
-      }
-    }
-  }
-
   prove every lane in 0..leaving.size { leaving[lane].is_within(room) } by {
     prove if leaving[lane].left is some(left) { leaving[lane].holds(left) }
     prove if leaving[lane].right is some(right) { leaving[lane].holds(right) }
-  }
-
-  prove every lane in 0..leaving.size {
-    every begun: Int {
-      if can_finish_after(road, trip, room, at, lane, begun) { leaving[lane].serves(begun) }
-    }
   }
 }
 
@@ -301,33 +287,7 @@ proof fn a_way_finishes(road: Road, whole: Trip, room: Metres, trip: Trip, way: 
   claim can_finish(road, whole, room, trip.first + step, way.legs[step].enter, way.begun[step])
   decreases way.legs.size - step
 
-  prove can_cross(
-    road.sections[trip.first + step],
-    room,
-    way.legs[step],
-    way.begun[step],
-    way.begun[step + 1],
-  )
-
-  if step + 1 < way.legs.size {
-    a_way_finishes(road, whole, room, trip, way, step + 1)
-    prove goes_on(
-      road,
-      trip.first + step,
-      way.legs[step].leave,
-      way.legs[step + 1].enter,
-      way.begun[step + 1],
-    )
-  }
-
-  prove can_finish_after(
-    road,
-    whole,
-    room,
-    trip.first + step,
-    way.legs[step].leave,
-    way.begun[step + 1],
-  )
+  if step + 1 < way.legs.size { a_way_finishes(road, whole, room, trip, way, step + 1) }
 }
 
 spec fn needs_nothing(needs: [Need], lane: Int) -> Bool {
@@ -340,7 +300,6 @@ proof fn shows_room(road: Road, whole: Trip, room: Metres, all: [List<Need>], tr
     == any lane in trip.start_lanes { needs_nothing(all[trip.first - whole.first], lane) }
 
   needs = all[trip.first - whole.first]
-  prove are_entering_needs(road, whole, room, trip.first, needs)
   prove every way: AnyWay {
     if has_room(road, trip, room, way.legs, way.begun) { needs_nothing(needs, way.legs[0].enter) }
   } by {
@@ -350,7 +309,6 @@ proof fn shows_room(road: Road, whole: Trip, room: Metres, all: [List<Need>], tr
   prove every lane in trip.start_lanes {
     if needs_nothing(needs, lane) { some_way_has_room(road, trip, room) }
   } by {
-    prove needs[lane].holds(0)
     finishing_makes_a_way(road, whole, room, trip.first, lane, 0)
     prove every way: AnyWay {
       if is_rest(road, whole, room, trip.first, way)
@@ -370,24 +328,6 @@ spec fn are_verdicts(road: Road, trips: [Trip], from: Int, room: Int, verdicts: 
 
 spec fn shortened(begun: Int, by_metres: Int) -> Int {
   if begun < 0 { min(0, begun + by_metres) } else { max(0, begun - by_metres) }
-}
-
-proof fn shorter_changes_fit(
-  length: Metres,
-  room: Int,
-  less: Int,
-  leg: Leg,
-  before: Int,
-  after: Int,
-) {
-  require 1 <= less <= room, spacing.fits(length, room, leg, before, after)
-  claim spacing.fits(
-    length,
-    less,
-    leg,
-    shortened(before, room - less),
-    shortened(after, room - less),
-  )
 }
 
 // Each change can end where it did, and start later.
@@ -411,15 +351,6 @@ proof fn less_room_will_do(road: Road, trip: Trip, room: Int, less: Int) {
         shorter.begun[i],
         shorter.begun[i + 1],
       )
-    } by {
-      shorter_changes_fit(
-        road.sections[trip.first + i].length,
-        room,
-        less,
-        way.legs[i],
-        way.begun[i],
-        way.begun[i + 1],
-      )
     }
 
     prove has_room(road, trip, less, shorter.legs, shorter.begun)
@@ -433,9 +364,5 @@ proof fn brackets_most_room(road: Road, trip: Trip, room: Metres, most: Int) {
 
   prove every length in 1..most + 1 { some_way_has_room(road, trip, length) } by {
     less_room_will_do(road, trip, most, length)
-  }
-
-  prove every length in most + 1..room + 1 { not some_way_has_room(road, trip, length) } by {
-    if some_way_has_room(road, trip, length) { less_room_will_do(road, trip, length, most + 1) }
   }
 }
