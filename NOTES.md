@@ -22,6 +22,7 @@
 - Ties between ways with room are settled as between any others, by the sections in which their changes count. Each change is then as late as it can be.
 - A journey that's too tight keeps the way that it has without `--room`. Its "183 m at most" is the greatest whole `--room` at which any permitted way has room, or 0, and that needn't be the way that's shown. The exit code is 0.
 - Movements run from the start (any lane) or an entrance, to each later exit or the end (any lane), whatever journeys the plan lists. Those that are too tight or have no permitted way are listed by origin, start first, and then by destination, end last, with ramps in the plan's order.
+- A journey that's too tight has a dotted line, which is a little wider than a plain one.
 - The picture lists those movements too, and each ramp that they name has a warning mark at its sign. An entrance doesn't get one for an exit of the same name.
 - A diamond lies in the section where its change counts, but its place there isn't to scale.
 - The lanes' shading and counts, the through lanes, the offsets and the weaves ignore `--room`.
