@@ -1,7 +1,7 @@
 # Notes
 
 ## Open questions about the spec
-- With `--room`, may a usual journey that's too tight join one that has room, or the other way round? For now it does, since they take the same lanes and change in the same sections. The shared line then looks like the lower-numbered journey, and the other's own stretch and its legend say whether it's too tight.
+- The road is to be drawn as it was before journeys kept straight on. Does that include each section's width on the page? For now it doesn't. A section is widened to fit the diamonds in it, so where a journey's new way changes lanes somewhere else, or beside other journeys, a section may get wider or narrower. Its offsets, shading and weaves stay the same.
 
 ## Rules that must always hold
 1. My lanes are drawn in the left-to-right order that I gave them.
@@ -13,6 +13,8 @@
 7. I can follow each journey that has a way, along its own line and those that it joins, and I pass exactly its lane changes.
 8. With `--room`, a journey or movement is called too tight exactly when it has a permitted way and none with room.
 9. Any other journey that's drawn then has room, and no way with room has fewer lane changes.
+10. The report and the picture show the same way for each journey.
+11. The offsets, the shading and the weaves never depend on which branch a journey takes.
 
 ## Other rules
 - Following a feed is never a lane change, even at a fork or a merge. Without `--room`, lanes are only changed within a section.
@@ -27,9 +29,12 @@
 - A diamond lies in the section where its change counts, but its place there isn't to scale.
 - The lanes' shading and counts, the through lanes, the offsets and the weaves ignore `--room`.
 - A through lane is one that a driver can use from the first section to the last with no lane change.
-- Of equally good ways, a journey starts in the leftmost lane, takes the left branch of a fork, and changes as few lanes in each section as it can, so a change shows in the last section that allows it. Of two lanes that are as near, it takes the left one.
+- Of equally good ways, a journey starts in the leftmost lane, takes the straight branch of a fork, and changes as few lanes in each section as it can, so a change shows in the last section that allows it. Of two lanes that are as near, it takes the left one. Those choices are made in the order that the driver meets them, so keeping straight on may bring a later change forward.
+- A branch is straight if the picture draws it with no sideways bend, whatever its lanes are called, and even on a bridge. If none is, or the straight one has no way on, takes more lane changes or lacks room, a journey takes the leftmost of the best branches.
+- A lane that feeds several lanes of one exit is a fork too, and a journey to that exit takes the straight one, or else the left one.
 - A journey with no permitted way is a finding and not a mistake. It's listed but not drawn, and the exit code is 0.
 - A usual journey's line ends where it first enters a section in the same lane as a lower-numbered one that has the same way from there. It runs into the line of the lowest such journey, at a dot in its own colour, and has no diamonds or arrowhead beyond that. The legend keeps its whole count, and adds "joins 3". The report doesn't mention joins.
+- A usual journey that's too tight may join one that has room, and the other way round. The shared line looks like the lower-numbered journey, and the other's own stretch and its legend say whether it's too tight.
 - A bridge that comes down in the same lane hides the last of a joining line, but never its dot. Journeys that join at the same place have their dots on top of each other.
 - Journeys that a plan lists are drawn in full.
 - If more than nine journeys need tracks side by side, their lines overlap.
