@@ -2,7 +2,7 @@
 //
 // Sideways distances are counted in rows, which are one lane wide, and grow to the right.
 import ./continuity { Prospect }
-import ./road { Connection, Road, Section }
+import ./road { Connection, Road, Section, StraightFeeds }
 
 // Returns the row of a lane, or of a ramp's place, counting from the section's left lane.
 pub fn row(section: Section, place: Int) -> Int {
@@ -87,4 +87,18 @@ pub fn offsets(road: Road, prospects: [List<Prospect>]) -> List<Int> {
   }
 
   chosen
+}
+
+// Returns the feeds whose two ends these offsets put in the same row.
+pub fn straight_feeds(road: Road, chosen: [Int]) -> StraightFeeds {
+  var straight = StraightFeeds()
+  for at, joint in road.joints {
+    for feed in joint.feeds {
+      before = chosen[at] + row(road.sections[at], feed.from)
+      after = chosen[at + 1] + row(road.sections[at + 1], feed.to)
+      if before == after { _ = straight.add((at, feed.from, feed.to)) }
+    }
+  }
+
+  straight
 }

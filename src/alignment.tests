@@ -1,3 +1,5 @@
+import ./drawings
+import ./models { plain_row }
 import ./plan
 import ./samples
 
@@ -38,17 +40,6 @@ test "a tie keeps the leftmost lane straight, however the feeds are listed" {
   expect offsets_of("section \"A\" 1m a : b\nfeed {feeds}\nsection \"B\" 1m a : x : b") == [0, 0]
 }
 
-// Lays a section out as a list of rows, with a blank for each divider, and finds a lane in it.
-fn plain_row(section: Section, lane: Int) -> Int {
-  var rows = List<Text>()
-  for at, name in section.lanes {
-    rows.push(name)
-    if section.lines.get(at) == :divider { rows.push("") }
-  }
-
-  rows.find(section.lanes[lane]) else panic("every lane has a row")
-}
-
 fn plain_bends(road: Road, chosen: [Int]) -> Int {
   prospects = continuity.survey(road)
   var bends = 0
@@ -72,5 +63,24 @@ test "sliding the rest of the road sideways never saves a bend" (seed: u64) {
       other = List.filled_by(chosen.size, at => chosen[at] + if at >= from { slide } else { 0 })
       expect plain_bends(road, chosen) <= plain_bends(road, other)
     }
+  }
+}
+
+test "the straight feeds are those that the picture draws level, and the model's" (seed: u64) {
+  for sketch in samples.batch(seed) {
+    drawing = drawings.of(sketch)
+    var level = StraightFeeds()
+    for at in 0..sketch.joints.size {
+      for wire in sketch.links(at, :feed).flat_map(link => link.wires()) {
+        edge = drawing.course(sketch, at, wire).top
+        from = sketch.sections[at].index(wire.from)
+        to = sketch.sections[at + 1].index(wire.to)
+        if edge.start == edge.end { _ = level.add((at, from, to)) }
+      }
+    }
+
+    road = plan.parse(sketch.text()).road
+    expect straight_feeds(road, offsets_of(sketch.text())) == level
+    expect models.straight_feeds(road) == level
   }
 }

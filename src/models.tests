@@ -1,5 +1,5 @@
 // Slow, plain searches that say what should be found on a road, for the tests of other modules.
-import ./road { Road }
+import ./road { Connection, Road, Section, StraightFeeds }
 import ./routing { Leg, Trip }
 import ./sketches { Errand, Sketch }
 
@@ -110,6 +110,43 @@ pub fn unbroken_chains(road: Road) -> List<List<Int>> {
   }
 
   chains
+}
+
+// Lays a section out as a list of rows, with a blank for each divider, and finds a lane in it.
+pub fn plain_row(section: Section, lane: Int) -> Int {
+  var rows = List<Text>()
+  for at, name in section.lanes {
+    rows.push(name)
+    if section.lines.get(at) == :divider { rows.push("") }
+  }
+
+  rows.find(section.lanes[lane]) else panic("every lane has a row")
+}
+
+fn rows_moved(road: Road, at: Int, feed: Connection) -> Int {
+  plain_row(road.sections[at + 1], feed.to) - plain_row(road.sections[at], feed.from)
+}
+
+// Tries keeping each feed of a joint straight, and settles on one as NOTES.md says.
+pub fn straight_feeds(road: Road) -> StraightFeeds {
+  chains = unbroken_chains(road)
+  var straight = StraightFeeds()
+  for at, joint in road.joints {
+    kept = joint.feeds.min_by(tried => {
+      bent = joint.feeds.filter(feed => rows_moved(road, at, feed) != rows_moved(road, at, tried))
+      through =
+        bent.count(feed => chains.any(chain => chain[at] == feed.from and chain[at + 1] == feed.to))
+      (through, bent.size, tried.from, tried.to)
+    }) else panic("a joint has a feed")
+
+    for feed in joint.feeds {
+      if rows_moved(road, at, feed) == rows_moved(road, at, kept) {
+        _ = straight.add((at, feed.from, feed.to))
+      }
+    }
+  }
+
+  straight
 }
 
 fn ways(

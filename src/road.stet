@@ -21,6 +21,9 @@ pub fn Section.all_lanes(self) -> List<Int> { List.filled_by(@lanes.size, lane =
 // on the left, and places beyond the last lane on the right.
 pub data Connection { from: Int, to: Int, level: Level = 0 }
 
+// Has the joint and the two lanes of each feed that's drawn with no sideways bend.
+pub type StraightFeeds = Set<(Int, Int, Int)>
+
 pub type Side = left | right
 pub type RampKind = entrance | exit
 
