@@ -42,8 +42,8 @@ test "through lanes are those on an unbroken chain, and each count is a best way
         end_lanes: road.sections[last].all_lanes(),
       }
 
-      expect prospect.changes
-        == routing.best_way(road, trip).map(legs => legs.sum(leg => leg.changes()))
+      expect prospect.changes == routing.best_way(road, trip, models.straight_feeds(road))
+        .map(legs => legs.sum(leg => leg.changes()))
     }
   }
 }

@@ -416,3 +416,30 @@ test "just the journeys that are too tight are dotted, and the legend words them
     }
   }
 }
+
+test "a journey runs level past an express lane, which stays empty, with or without a bridge" {
+  room: Int? = each(none, 200)
+  fork =
+    each("feed a a b to e a b", "feed a b to e b\nfeed a bridge", "feed a b\nfeed a to e bridge")
+  drawing = drawings.of_plan(
+    """
+      section "Approach" 900m a : b
+      {fork}
+      section "Express" 2000m e || a : b
+      feed e a b
+      entrance right "Mill" to x
+      section "Mill merge" 400m e || a : b : x
+      feed e a b
+      section "Beyond" 900m e || a : b
+      """,
+    room: room,
+  )
+  all = traces(drawing)
+  height = all[0].pieces[0].sweep.start
+  expect all[0].pieces.all(piece => piece.sweep.start == height and piece.sweep.end == height)
+  expect leg_in(drawing, all[0], 3) == Leg { enter: 1, leave: 1 }
+  express = drawing.lanes(1)[0].rect()
+  expect all.all(trace => trace.pieces.all(piece => piece.sweep.end > express.bottom))
+  expect all.map(trace => trace.host else 0) == [0, 0, 2]
+  expect dots(drawing).map(dot => dot.number("cx")) == [drawing.columns[3].left]
+}

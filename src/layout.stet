@@ -37,12 +37,11 @@ pub type Layout {
   claim every track in @tracks { track.index < @track_count }
 
 pub fn Layout.new(study: Study) -> Layout {
-  // The page uses the offsets that bend the fewest through lanes.
-  claim result.road == study.road
-    and result.offsets == alignment.offsets(study.road, study.prospects)
+  // The page uses the study's offsets, which bend the fewest through lanes.
+  claim result.road == study.road and result.offsets == study.offsets
 
   road = study.road
-  offsets = alignment.offsets(road, study.prospects)
+  offsets = study.offsets
   rows = rows_in_use(road, offsets)
   top_row = rows.min() else panic("a road has a lane")
   bottom_row = rows.max() else panic("a road has a lane")

@@ -33,12 +33,24 @@ pub fn lines_crossed(legs: [Leg]) -> Int {
 }
 
 // Puts the way with the fewest lane changes first, and settles ties as NOTES.md says.
-pub fn preference(legs: [Leg]) -> (Int, List<(Int, Int, Int)>) {
-  (lines_crossed(legs), legs.map(leg => (leg.enter, lines_crossed([leg]), leg.leave)))
+pub fn preference(
+  straight: StraightFeeds,
+  trip: Trip,
+  legs: [Leg],
+) -> (Int, List<(Bool, Int, Int, Int)>) {
+  steps = List.filled_by(legs.size, step => {
+    leg = legs[step]
+    swerves =
+      step > 0 and not straight.has((trip.first + step - 1, legs[step - 1].leave, leg.enter))
+    (swerves, leg.enter, lines_crossed([leg]), leg.leave)
+  })
+
+  (lines_crossed(legs), steps)
 }
 
 pub fn chosen_way(road: Road, trip: Trip) -> List<Leg>? {
-  every_way(road, trip).min_by(legs => preference(legs))
+  straight = straight_feeds(road)
+  every_way(road, trip).min_by(legs => preference(straight, trip, legs))
 }
 
 // Returns the trip that a journey's written ends stand for.

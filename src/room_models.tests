@@ -74,7 +74,9 @@ fn with_room(road: Road, trip: Trip, legs: [Leg], room: Int) -> PlainWay? {
 
 // Returns the first way that has room, in the order that NOTES.md prefers them.
 pub fn chosen_way(road: Road, trip: Trip, room: Int) -> PlainWay? {
-  for legs in models.every_way(road, trip).sorted_by(legs => models.preference(legs)) {
+  straight = models.straight_feeds(road)
+  for legs in models.every_way(road, trip)
+      .sorted_by(legs => models.preference(straight, trip, legs)) {
     if with_room(road, trip, legs, room) is some(way) { return way }
   }
 

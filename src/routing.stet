@@ -3,7 +3,7 @@
 // It works back from the trip's last section, and notes the best choice in every lane on the way.
 part proofs/routing
 
-import ./road { Joint, Road, Section }
+import ./road { Joint, Road, Section, StraightFeeds }
 
 // Starts in one of `start_lanes` of section `first`, and ends in one of `end_lanes` of section
 // `last`.
@@ -119,14 +119,26 @@ fn choose_on_entering(section: Section, enter: Int, leaving: [Choice?]) -> Choic
   best
 }
 
-fn choose_on_leaving(joint: Joint, leave: Int, entering: [Choice?]) -> Choice? {
-  claim is_best_on_leaving(joint, leave, entering, result)
+// Of two equally good branches of a fork it takes the straight one, or else the left one.
+fn choose_on_leaving(
+  road: Road,
+  straight: StraightFeeds,
+  at: Int,
+  leave: Int,
+  entering: [Choice?],
+) -> Choice? {
+  claim is_best_on_leaving(road.joints[at], leave, entering, result)
 
   var best: Choice? = none
-  for feed in joint.feeds {
+  for feed in road.joints[at].feeds {
     if feed.from != leave { continue }
     rest = entering[feed.to] else continue
-    if best is some(known) and (known.changes, known.lane) <= (rest.changes, feed.to) { continue }
+    if best is some(known)
+        and (known.changes, not straight.has((at, leave, known.lane)), known.lane)
+          <= (rest.changes, not straight.has((at, leave, feed.to)), feed.to) {
+      continue
+    }
+
     best = Choice { lane: feed.to, changes: rest.changes }
   }
 
@@ -139,8 +151,13 @@ fn choose_on_arriving(trip: Trip, leave: Int) -> Choice? {
   if trip.end_lanes.has(leave) { Choice { lane: leave, changes: 0 } } else { none }
 }
 
-// Returns the choices in each section of the trip, from its first to its last.
-pub fn best_choices(road: Road, trip: Trip) -> List<Choices> {
+// Returns the choices in each section of the trip, from its first to its last. `straight` only
+// settles ties, so a caller that just wants to count lane changes can leave it out.
+pub fn best_choices(
+  road: Road,
+  trip: Trip,
+  straight: StraightFeeds = StraightFeeds(),
+) -> List<Choices> {
   require trip.last < road.sections.size
   claim is_solved(road, trip, result, 0)
   claim every step in 0..result.size { shows_free_lanes(road, trip, result, step) } by {
@@ -160,7 +177,7 @@ pub fn best_choices(road: Road, trip: Trip) -> List<Choices> {
     } else {
       List.filled_by(
         section.lanes.size,
-        lane => choose_on_leaving(road.joints[at], lane, all[step + 1].entering),
+        lane => choose_on_leaving(road, straight, at, lane, all[step + 1].entering),
       )
     }
 
@@ -230,7 +247,7 @@ fn follow(road: Road, trip: Trip, all: [Choices], start: Choice) -> List<Leg> {
 }
 
 // Returns a leg for each section of the trip, or none if there's no permitted way.
-pub fn best_way(road: Road, trip: Trip) -> List<Leg>? {
+pub fn best_way(road: Road, trip: Trip, straight: StraightFeeds) -> List<Leg>? {
   require trip.last < road.sections.size
   claim if result is some(legs) { is_permitted(road, trip, legs) }
   claim every other: List<Leg> {
@@ -239,7 +256,7 @@ pub fn best_way(road: Road, trip: Trip) -> List<Leg>? {
     }
   }
 
-  best_way_by(road, trip, best_choices(road, trip), trip)
+  best_way_by(road, trip, best_choices(road, trip, straight), trip)
 }
 
 // Finds a trip's best way by the choices that are `known` for a `whole` one, which has the same

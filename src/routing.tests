@@ -4,7 +4,8 @@ import ./samples
 
 fn way_through(text: Str, start_lanes: [Int], end_lanes: [Int]) -> List<(Int, Int)>? {
   road = plan.parse(text).road
-  legs = try best_way(road, Trip { first: 0, last: road.joints.size, start_lanes, end_lanes })
+  trip = Trip { first: 0, last: road.joints.size, start_lanes, end_lanes }
+  legs = try best_way(road, trip, models.straight_feeds(road))
   legs.map(leg => (leg.enter, leg.leave))
 }
 
@@ -30,6 +31,29 @@ test "following a fork isn't a lane change" {
   expect way_through(two_sections("a", "a a to a b", "a | b"), [0], [1]) == [(0, 0), (1, 1)]
 }
 
+// Lane a forks three ways, and lane z keeps the branch to r straight.
+fn fork_into(second: Str) -> Text { two_sections("a | z", "a a a z to p q r z", second) }
+
+test "of equally good branches the straight one is taken, or else the left one" {
+  road = fork_into("p | q | r | z")
+  expect way_through(road, [0], [0, 1, 2]) == [(0, 0), (2, 2)]
+  expect way_through(road, [0], [0, 1]) == [(0, 0), (0, 0)]
+}
+
+test "keeping straight on is never worth a lane change" {
+  expect way_through(fork_into("p : q : r : z"), [0], [1]) == [(0, 0), (1, 1)]
+}
+
+test "a journey starts in the leftmost lane, even if only another runs straight" {
+  expect way_through(two_sections("a | b | c", "a b c", "a || b | c"), [0, 1], [0, 1])
+    == [(0, 0), (0, 0)]
+}
+
+test "a change is still put off, even if that means taking a branch that bends" {
+  road = two_sections("a : b | c", "a a b c to e a b c", "e : m : n | a | b | c")
+  expect way_through(road, [0], [1, 4]) == [(0, 0), (0, 1)]
+}
+
 test "the way that's found is the best of all the permitted ones" (
   seed: u64,
   skip: u8,
@@ -43,7 +67,7 @@ test "the way that's found is the best of all the permitted ones" (
   trip = Trip { first, last, start_lanes, end_lanes: lanes_in_mask(road.sections[last], ends) }
 
   ways = models.every_way(road, trip)
-  found = best_way(road, trip)
+  found = best_way(road, trip, models.straight_feeds(road))
   expect found.map(legs => lines_crossed(legs)) == ways.map(legs => lines_crossed(legs)).min()
   if found is some(legs) { expect ways.has(legs) }
   expect found == models.chosen_way(road, trip)

@@ -5,7 +5,7 @@
 // choice that no other is as good as in both respects.
 part proofs/spaced_routing
 
-import ./road { Metres, Road, Section }
+import ./road { Metres, Road, Section, StraightFeeds }
 import ./routing { Leg, Trip, distance, total_changes }
 import ./spacing { AnyWay, Way, asks_no_more, can_cross, goes_on, has_room }
 
@@ -81,26 +81,38 @@ fn choose_on_entering(section: Section, room: Metres, leaving: [Choice]) -> List
   }
 
   // This order settles ties: the nearer lane to leave by, and then the left one. The sort is
-  // stable, so after that it's the left branch of a fork, and so on through the later sections.
+  // stable, so after that it's the order of a fork's branches, and so on through the later
+  // sections.
   thin_out(choices.sorted_by(choice => {
     leave = leaving[choice.next].lane
     (choice.lane, choice.changes, (choice.lane - leave).abs(), leave)
   }))
 }
 
-fn choose_on_leaving(road: Road, at: Int, entering: [Choice]) -> List<Choice> {
+// A fork's straight branch comes first, and then the others from left to right.
+fn choose_on_leaving(
+  road: Road,
+  straight: StraightFeeds,
+  at: Int,
+  entering: [Choice],
+) -> List<Choice> {
   claim leaves_best(road, at, result, entering)
 
-  var choices = List<Choice>()
+  var straight_on = List<Choice>(), bending = List<Choice>()
   for next, rest in entering {
     for feed in road.joints[at].feeds {
       if feed.to == rest.lane and spacing.can_follow(road, at, feed, rest.begun) {
-        choices.push(Choice { ..rest, lane: feed.from, next })
+        choice = Choice { ..rest, lane: feed.from, next }
+        if straight.has((at, feed.from, feed.to)) {
+          straight_on.push(choice)
+        } else {
+          bending.push(choice)
+        }
       }
     }
   }
 
-  choices
+  straight_on + bending
 }
 
 fn choose_on_arriving(road: Road, trip: Trip) -> List<Choice> {
@@ -111,7 +123,7 @@ fn choose_on_arriving(road: Road, trip: Trip) -> List<Choice> {
 }
 
 // Returns the choices in each section of the trip, from its first to its last.
-fn best_choices(road: Road, trip: Trip, room: Metres) -> List<Choices> {
+fn best_choices(road: Road, trip: Trip, room: Metres, straight: StraightFeeds) -> List<Choices> {
   require trip.last < road.sections.size
   claim is_solved(road, trip, room, result, 0)
 
@@ -124,7 +136,7 @@ fn best_choices(road: Road, trip: Trip, room: Metres) -> List<Choices> {
     leaving = if at == trip.last {
       choose_on_arriving(road, trip)
     } else {
-      choose_on_leaving(road, at, all[step + 1].entering)
+      choose_on_leaving(road, straight, at, all[step + 1].entering)
     }
 
     all[step] = Choices { entering: choose_on_entering(road.sections[at], room, leaving), leaving }
@@ -207,7 +219,7 @@ fn follow(road: Road, trip: Trip, room: Metres, all: [Choices], start: Size) -> 
 }
 
 // Returns none if no permitted way has room. Each change is as late as it can be.
-pub fn best_way(road: Road, trip: Trip, room: Metres) -> Way? {
+pub fn best_way(road: Road, trip: Trip, room: Metres, straight: StraightFeeds) -> Way? {
   require trip.last < road.sections.size
   claim if result is some(way) { has_room(road, trip, room, way.legs, way.begun) }
   claim every other: AnyWay {
@@ -216,7 +228,7 @@ pub fn best_way(road: Road, trip: Trip, room: Metres) -> Way? {
     }
   }
 
-  all = best_choices(road, trip, room)
+  all = best_choices(road, trip, room, straight)
   start = choose_start(trip, all[0].entering)
   prove every other: AnyWay {
     if has_room(road, trip, room, other.legs, other.begun) {

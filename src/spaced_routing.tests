@@ -8,7 +8,7 @@ import ./sketches { Link, Sketch, Stretch }
 fn changes(text: Str, from: Int, to: Int, room: Metres) -> List<(Int, Int, Int)>? {
   road = plan.parse(text).road
   trip = Trip { first: 0, last: road.joints.size, start_lanes: [from], end_lanes: [to] }
-  way = try best_way(road, trip, room)
+  way = try best_way(road, trip, room, models.straight_feeds(road))
   way.lane_changes(road.starts(), 0, room).map(change => (change.at, change.start, change.end))
 }
 
@@ -55,13 +55,28 @@ test "a way with room is taken, even if a tighter one has fewer changes" {
   expect changes(road, 1, 0, 121) == [(2, 1178, 1299), (2, 1299, 1420)]
 }
 
+test "a fork's straight branch is only taken if it has room" {
+  road = """
+    section "A" 100m a | z
+    feed a a z to e a z
+    section "B" 300m e : m | a | z
+    feed m a z
+    section "C" 150m m | n : a | z
+    feed m n z to m m z
+    section "D" 100m m | z
+    """
+  expect changes(road, 0, 0, 150) == [(2, 400, 550)]
+  expect changes(road, 0, 0, 151) == [(1, 249, 400)]
+}
+
 test "the way and its changes are those that the plain search chooses" (seed: u64) {
   sketch = samples.cramped_sketch(seed)
   road = plan.parse(sketch.text()).road
+  straight = models.straight_feeds(road)
   for errand in samples.possible_errands(sketch) {
     trip = models.trip_of(sketch, errand)
     for room in 1..=8 {
-      found = best_way(road, trip, room).map(way => {
+      found = best_way(road, trip, room, straight).map(way => {
         PlainWay { legs: way.legs, changes: way.lane_changes(road.starts(), trip.first, room) }
       })
 
@@ -85,8 +100,10 @@ fn minced(sketch: Sketch) -> Sketch {
 
 fn fewest_changes(sketch: Sketch, room: Metres) -> List<Int?> {
   road = plan.parse(sketch.text()).road
+  straight = models.straight_feeds(road)
   samples.possible_errands(sketch).map(errand => {
-    best_way(road, models.trip_of(sketch, errand), room).map(way => models.lines_crossed(way.legs))
+    best_way(road, models.trip_of(sketch, errand), room, straight)
+      .map(way => models.lines_crossed(way.legs))
   })
 }
 

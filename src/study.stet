@@ -1,10 +1,11 @@
 // Works out everything that the report and the picture show about a plan.
+import ./alignment
 import ./confluence { Join }
 import ./continuity { Prospect }
 import ./journeys { Journey }
 import ./movements { Movement }
 import ./plan { Plan }
-import ./road { Metres, Ramp, RampKind, Road, are_starts }
+import ./road { Metres, Ramp, RampKind, Road, StraightFeeds, are_starts }
 import ./routing { Leg }
 import ./spaced_routing
 import ./spacing { LaneChange }
@@ -16,6 +17,8 @@ pub data Study {
   road: Road,
   starts: List<Int>,
   prospects: List<List<Prospect>>,
+  // The row of each section's left lane. The picture is drawn by them, and journeys go by them too.
+  offsets: List<Int>,
   routes: List<Route>,
   short: Metres,
   weaves: List<Weave>,
@@ -58,14 +61,20 @@ pub spec fn has_spaced_changes(starts: [Int], room: Metres?, route: Route) -> Bo
     and spacing.are_spaced(changes, starts, length, starts[trip.first], starts[trip.last + 1])
 }
 
-fn find_route(road: Road, starts: [Int], journey: Journey, room: Metres?) -> Route {
+fn find_route(
+  road: Road,
+  starts: [Int],
+  straight: StraightFeeds,
+  journey: Journey,
+  room: Metres?,
+) -> Route {
   proved require are_starts(road, starts)
   claim result.journey == journey and result.join is none and is_best_route(road, room, result)
   claim has_spaced_changes(starts, room, result)
 
   trip = journey.trip
-  length = room else return Route { journey, legs: routing.best_way(road, trip) }
-  if spaced_routing.best_way(road, trip, length) is some(way) {
+  length = room else return Route { journey, legs: routing.best_way(road, trip, straight) }
+  if spaced_routing.best_way(road, trip, length, straight) is some(way) {
     return Route {
       journey,
       legs: way.legs,
@@ -73,7 +82,7 @@ fn find_route(road: Road, starts: [Int], journey: Journey, room: Metres?) -> Rou
     }
   }
 
-  legs = routing.best_way(road, trip) else return Route { journey, legs: none }
+  legs = routing.best_way(road, trip, straight) else return Route { journey, legs: none }
   Route { journey, legs, fit: :too_tight(tightness.most_room(road, [trip], length)[0]) }
 }
 
@@ -114,9 +123,15 @@ pub fn Study.new(plan: Plan, short: Metres, room: Metres? = none) -> Study {
   claim result.prospects.size == plan.road.sections.size
   claim every at, lanes in result.prospects { continuity.marks_through_lanes(plan.road, at, lanes) }
 
+  // The offsets are those that bend the fewest through lanes, whatever the journeys do.
+  claim result.offsets == alignment.offsets(plan.road, result.prospects)
+
   road = plan.road
   starts = road.starts()
-  var routes = plan.journeys.map(journey => find_route(road, starts, journey, room))
+  prospects = continuity.survey(road)
+  offsets = alignment.offsets(road, prospects)
+  straight = alignment.straight_feeds(road, offsets)
+  var routes = plan.journeys.map(journey => find_route(road, starts, straight, journey, room))
   if plan.has_usual_journeys { confluence.add_joins(edit routes, room is not none) }
   lacking_room = room.map(length => movements.without_room(road, length)) else []
   warned_ramps = movements.named_ramps(lacking_room)
@@ -124,7 +139,8 @@ pub fn Study.new(plan: Plan, short: Metres, room: Metres? = none) -> Study {
     title: plan.title,
     road,
     starts,
-    prospects: continuity.survey(road),
+    prospects,
+    offsets,
     routes,
     short,
     weaves: weaving.find_weaves(road, short),
