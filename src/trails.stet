@@ -84,9 +84,11 @@ fn Trail.add_approach(edit self, page: Layout, index: Int, at: Int, entrance: Ra
   @add_connection(page, at - 1, connection)
 }
 
+// If the lane forks into several of the exit's, it takes the straight one, or else the left one.
 fn Trail.add_exit(edit self, page: Layout, at: Int, exit: Ramp, lane: Int) {
-  connection =
-    exit.connections.first_where(each => each.from == lane) else panic("a way ends on its ramp")
+  branches = exit.connections.filter(each => each.from == lane)
+  connection = branches.min_by(each => page.y(at + 1, each.to) != page.y(at, lane))
+    else panic("a way ends on its ramp")
   tail = page.tail(at, :exit)
   @add_connection(page, at, connection)
   @add_straight(tail.left, tail.right - 12, page.y(at + 1, connection.to))
