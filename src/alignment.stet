@@ -89,11 +89,38 @@ pub fn offsets(road: Road, prospects: [List<Prospect>]) -> List<Int> {
   chosen
 }
 
+pub spec fn is_straight_feed(road: Road, chosen: [Int], at: Int, from: Int, to: Int) -> Bool {
+  0 <= at < min(road.joints.size, chosen.size - 1) and any feed in road.joints[at].feeds {
+    feed.from == from
+      and feed.to == to
+      and chosen[at] + row(road.sections[at], from)
+        == chosen[at + 1] + row(road.sections[at + 1], to)
+  }
+}
+
 // Returns the feeds whose two ends these offsets put in the same row.
 pub fn straight_feeds(road: Road, chosen: [Int]) -> StraightFeeds {
+  require chosen.size == road.sections.size
+  claim every at: Int, from: Int, to: Int {
+    result.has((at, from, to)) == is_straight_feed(road, chosen, at, from, to)
+  }
+
   var straight = StraightFeeds()
   for at, joint in road.joints {
-    for feed in joint.feeds {
+    invariant every done: Int, from: Int, to: Int {
+      straight.has((done, from, to))
+        == (done < at and is_straight_feed(road, chosen, done, from, to))
+    }
+
+    for index, feed in joint.feeds {
+      invariant every done: Int, from: Int, to: Int {
+        straight.has((done, from, to))
+          == (is_straight_feed(road, chosen, done, from, to)
+            and (done < at
+              or (done == at
+                and any seen in joint.feeds[..index] { seen.from == from and seen.to == to })))
+      }
+
       before = chosen[at] + row(road.sections[at], feed.from)
       after = chosen[at + 1] + row(road.sections[at + 1], feed.to)
       if before == after { _ = straight.add((at, feed.from, feed.to)) }

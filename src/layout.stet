@@ -5,7 +5,7 @@ import unicode
 import ./alignment
 import ./continuity { Prospect }
 import ./names { among_words }
-import ./road { RampKind, Road, Side }
+import ./road { Connection, RampKind, Road, Side }
 import ./routing { Leg }
 import ./study { Study }
 import ./tracks { Track }
@@ -73,6 +73,14 @@ pub proof fn lanes_keep_their_order(page: Layout, at: Int, left: Int, right: Int
   require left < right
   claim if page.y(at, left) returns above and page.y(at, right) returns below {
     above + lane_width <= below
+  }
+}
+
+// The feeds that journeys take for straight are just those that are drawn level.
+pub proof fn straight_feeds_are_level(page: Layout, at: Int, feed: Connection) {
+  require 0 <= at < page.road.joints.size, page.road.joints[at].feeds.has(feed)
+  claim if page.y(at, feed.from) returns before and page.y(at + 1, feed.to) returns after {
+    (before == after) == alignment.is_straight_feed(page.road, page.offsets, at, feed.from, feed.to)
   }
 }
 

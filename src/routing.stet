@@ -74,6 +74,25 @@ pub spec fn is_best(road: Road, trip: Trip, way: List<Leg>?) -> Bool {
   }
 }
 
+// A way goes straight on from its leg `step` to the next.
+pub spec fn goes_straight(straight: StraightFeeds, trip: Trip, legs: [Leg], step: Int) -> Bool {
+  0 <= step < legs.size - 1
+    and straight.has((trip.first + step, legs[step].leave, legs[step + 1].enter))
+}
+
+// A way only bends at a fork if any that goes straight on there has more lane changes left to make.
+pub spec fn keeps_straight(road: Road, trip: Trip, straight: StraightFeeds, legs: [Leg]) -> Bool {
+  every other: List<Leg>, step: Int {
+    if 0 <= step < legs.size - 1
+        and is_permitted(road, trip, other)
+        and goes_straight(straight, trip, other, step)
+        and other[step].leave == legs[step].leave
+        and not goes_straight(straight, trip, legs, step) {
+      total_changes(legs[step + 1..]) < total_changes(other[step + 1..])
+    }
+  }
+}
+
 // From this lane of section `at`, feeds alone lead to the trip's end.
 pub spec fn needs_no_change(road: Road, trip: Trip, at: Int, lane: Int) -> Bool {
   decreases road.joints.size - at
@@ -128,6 +147,7 @@ fn choose_on_leaving(
   entering: [Choice?],
 ) -> Choice? {
   claim is_best_on_leaving(road.joints[at], leave, entering, result)
+  claim bends_only_to_save(road, straight, at, leave, entering, result)
 
   var best: Choice? = none
   for feed in road.joints[at].feeds {
@@ -160,6 +180,7 @@ pub fn best_choices(
 ) -> List<Choices> {
   require trip.last < road.sections.size
   claim is_solved(road, trip, result, 0)
+  claim prefers_straight(road, trip, straight, result, 0)
   claim every step in 0..result.size { shows_free_lanes(road, trip, result, step) } by {
     zero_is_no_change(road, trip, result, step)
   }
@@ -169,6 +190,7 @@ pub fn best_choices(
   for step in reverse 0..count {
     // Each section builds on the best choices for the rest of the trip.
     invariant is_solved(road, trip, all, step)
+    invariant prefers_straight(road, trip, straight, all, step)
 
     at = trip.first + step
     section = road.sections[at]
@@ -215,6 +237,7 @@ fn follow(road: Road, trip: Trip, all: [Choices], start: Choice) -> List<Leg> {
   proved require trip.start_lanes.has(start.lane)
     and needed(all[0].entering, start.lane) == start.changes
   claim is_permitted(road, trip, result) and total_changes(result) == start.changes
+  claim obeys(all, result)
 
   var legs = List<Leg>(), next = start
   for step, choices in all {
@@ -237,6 +260,12 @@ fn follow(road: Road, trip: Trip, all: [Choices], start: Choice) -> List<Leg> {
       is_fed(road.joints[trip.first + i], legs[i].leave, legs[i + 1].enter)
     }
 
+    invariant every i in 0..min(step, all.size - 1) {
+      all[i].leaving.get(legs[i].leave) is some(some(choice))
+        and choice.lane == (if i + 1 < step { legs[i + 1].enter } else { next.lane })
+        and choice.changes == total_changes(legs[i + 1..]) + next.changes
+    }
+
     across = choices.entering[next.lane] else panic("a chosen lane leads on")
     prove crosses_best(road.sections[trip.first + step], choices)
     legs.push(Leg { enter: next.lane, leave: across.lane })
@@ -256,7 +285,12 @@ pub fn best_way(road: Road, trip: Trip, straight: StraightFeeds) -> List<Leg>? {
     }
   }
 
-  best_way_by(road, trip, best_choices(road, trip, straight), trip)
+  claim if result is some(legs) { keeps_straight(road, trip, straight, legs) }
+
+  all = best_choices(road, trip, straight)
+  legs = try best_way_by(road, trip, all, trip)
+  proof obeying_keeps_straight(road, trip, straight, all, legs)
+  legs
 }
 
 // Finds a trip's best way by the choices that are `known` for a `whole` one, which has the same
@@ -264,6 +298,7 @@ pub fn best_way(road: Road, trip: Trip, straight: StraightFeeds) -> List<Leg>? {
 pub fn best_way_by(road: Road, whole: Trip, known: [Choices], trip: Trip) -> List<Leg>? {
   proved require is_solved(road, whole, known, 0) and is_tail_of(trip, whole)
   claim is_best(road, trip, result)
+  claim if result is some(legs) { obeys(known[trip.first - whole.first..], legs) }
 
   all = known[trip.first - whole.first..]
   start = choose_start(trip, all[0].entering)

@@ -61,6 +61,13 @@ pub spec fn has_spaced_changes(starts: [Int], room: Metres?, route: Route) -> Bo
     and spacing.are_spaced(changes, starts, length, starts[trip.first], starts[trip.last + 1])
 }
 
+// That a way with room keeps straight on is only tested.
+pub spec fn is_straight_route(road: Road, straight: StraightFeeds, route: Route) -> Bool {
+  if route.fit is not :roomy(_) and route.legs is some(legs) {
+    routing.keeps_straight(road, route.journey.trip, straight, legs)
+  }
+}
+
 fn find_route(
   road: Road,
   starts: [Int],
@@ -71,6 +78,7 @@ fn find_route(
   proved require are_starts(road, starts)
   claim result.journey == journey and result.join is none and is_best_route(road, room, result)
   claim has_spaced_changes(starts, room, result)
+  claim is_straight_route(road, straight, result)
 
   trip = journey.trip
   length = room else return Route { journey, legs: routing.best_way(road, trip, straight) }
@@ -125,6 +133,11 @@ pub fn Study.new(plan: Plan, short: Metres, room: Metres? = none) -> Study {
 
   // The offsets are those that bend the fewest through lanes, whatever the journeys do.
   claim result.offsets == alignment.offsets(plan.road, result.prospects)
+
+  // At a fork, journeys keep to the feeds that those offsets make straight.
+  claim every route in result.routes {
+    is_straight_route(plan.road, alignment.straight_feeds(plan.road, result.offsets), route)
+  }
 
   road = plan.road
   starts = road.starts()

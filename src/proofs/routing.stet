@@ -108,3 +108,69 @@ proof fn zero_is_no_change(road: Road, trip: Trip, all: [Choices], step: Int) {
 
   if step + 1 < all.size { zero_is_no_change(road, trip, all, step + 1) }
 }
+
+// The choice on leaving by lane `leave` only bends if a straight branch would take more changes.
+spec fn bends_only_to_save(
+  road: Road,
+  straight: StraightFeeds,
+  at: Int,
+  leave: Int,
+  entering: [Choice?],
+  choice: Choice?,
+) -> Bool {
+  0 <= at < road.joints.size and every feed in road.joints[at].feeds {
+    if feed.from == leave
+        and straight.has((at, leave, feed.to))
+        and needed(entering, feed.to) is some(rest)
+        and choice is some(best) {
+      straight.has((at, leave, best.lane)) or best.changes < rest
+    }
+  }
+}
+
+// That holds for every lane, from step `done` of the trip to its end.
+spec fn prefers_straight(
+  road: Road,
+  trip: Trip,
+  straight: StraightFeeds,
+  all: [Choices],
+  done: Int,
+) -> Bool {
+  0 <= done and every step in done..all.size - 1 {
+    every lane, choice in all[step].leaving {
+      bends_only_to_save(road, straight, trip.first + step, lane, all[step + 1].entering, choice)
+    }
+  }
+}
+
+// At each joint, the way goes where the table says, and has as many changes left as it says.
+spec fn obeys(all: [Choices], legs: [Leg]) -> Bool {
+  legs.size == all.size and every step in 0..legs.size - 1 {
+    all[step].leaving.get(legs[step].leave) is some(some(choice))
+      and choice.lane == legs[step + 1].enter
+      and choice.changes == total_changes(legs[step + 1..])
+  }
+}
+
+// No way beats the table's count for the straight branch, and the table only bends for a lower one.
+proof fn obeying_keeps_straight(
+  road: Road,
+  trip: Trip,
+  straight: StraightFeeds,
+  all: [Choices],
+  legs: [Leg],
+) {
+  require is_solved(road, trip, all, 0),
+    prefers_straight(road, trip, straight, all, 0),
+    obeys(all, legs)
+  claim keeps_straight(road, trip, straight, legs)
+
+  prove every other: List<Leg>, step: Int {
+    if 0 <= step < legs.size - 1 and is_permitted(road, trip, other) {
+      needed(all[step + 1].entering, other[step + 1].enter) is some(least)
+        and least <= total_changes(other[step + 1..])
+    }
+  } by {
+    no_way_beats(road, trip, all, other, step + 1)
+  }
+}
