@@ -107,11 +107,6 @@ pub fn straight_feeds(road: Road, chosen: [Int]) -> StraightFeeds {
 
   var straight = StraightFeeds()
   for at, joint in road.joints {
-    invariant every done: Int, from: Int, to: Int {
-      straight.has((done, from, to))
-        == (done < at and is_straight_feed(road, chosen, done, from, to))
-    }
-
     for index, feed in joint.feeds {
       invariant every done: Int, from: Int, to: Int {
         straight.has((done, from, to))

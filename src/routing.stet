@@ -190,7 +190,6 @@ pub fn best_choices(
   for step in reverse 0..count {
     // Each section builds on the best choices for the rest of the trip.
     invariant is_solved(road, trip, all, step)
-    invariant prefers_straight(road, trip, straight, all, step)
 
     at = trip.first + step
     section = road.sections[at]
@@ -244,20 +243,9 @@ fn follow(road: Road, trip: Trip, all: [Choices], start: Choice) -> List<Leg> {
     invariant legs.size == step and total_changes(legs) + next.changes == start.changes
     invariant if step < all.size { needed(all[step].entering, next.lane) == next.changes }
     invariant if step == 0 { next == start } else { legs[0].enter == start.lane }
-    invariant if 0 < step < all.size {
-      is_fed(road.joints[trip.first + step - 1], legs[step - 1].leave, next.lane)
-    }
 
     invariant if step == all.size {
       next.changes == 0 and trip.end_lanes.has(legs[step - 1].leave)
-    }
-
-    invariant every i in 0..step {
-      crosses_only_dashes(road.sections[trip.first + i], legs[i].enter, legs[i].leave)
-    }
-
-    invariant every i in 0..step - 1 {
-      is_fed(road.joints[trip.first + i], legs[i].leave, legs[i + 1].enter)
     }
 
     invariant every i in 0..min(step, all.size - 1) {

@@ -343,6 +343,7 @@ proof fn less_room_will_do(road: Road, trip: Trip, room: Int, less: Int) {
       begun: way.begun.map(begun => shortened(begun, room - less)),
     }
 
+    // Each section still has room for its leg, once the changes are shortened.
     prove every i in 0..way.legs.size {
       can_cross(
         road.sections[trip.first + i],
