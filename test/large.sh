@@ -25,6 +25,15 @@ awk 'BEGIN {
 [ "$(grep -c 'class="weave"' picture.svg)" = 999 ]
 [ "$(tail -n 1 picture.svg)" = '</svg>' ]
 
+# The same road, where every lane but the first also forks to the left. No journey takes a fork, so
+# those from the start never meet, and each entrance's still joins the one in lane h.
+sed 's/^feed .*/feed a b b c c d d e e f f g g h h to a a b b c c d d e e f f g g h/' plan > forks
+for room in '' '--room 200'; do
+  "$PROGRAM" forks $room -o picture.svg
+  [ "$(grep -c ', joins ' picture.svg)" = 1000 ]
+  [ "$(grep -c ', joins 8<' picture.svg)" = 1000 ]
+done
+
 # With room, 500 sections have to take only seconds. Each has an entrance on the left and an exit on
 # the right, so there are 125,000 movements, and all those between two ramps take three changes.
 awk 'BEGIN {
