@@ -30,7 +30,7 @@
 - The lanes' shading and counts, the through lanes, the offsets and the weaves ignore `--room`.
 - A through lane is one that a driver can use from the first section to the last with no lane change.
 - Of equally good ways, a journey starts in the leftmost lane, takes the straight branch of a fork, and changes as few lanes in each section as it can, so a change shows in the last section that allows it. Of two lanes that are as near, it takes the left one. Those choices are made in the order that the driver meets them, so keeping straight on may bring a later change forward.
-- A branch is straight if the picture draws it with no sideways bend, whatever its lanes are called, and even on a bridge. If none is, or the straight one has no way on, takes more lane changes or lacks room, a journey takes the leftmost of the best branches.
+- A branch is straight if the picture draws it with no sideways bend, whatever its lanes are called, and even on a bridge. If the straight one isn't among the best, a journey takes the leftmost that is.
 - A lane that feeds several lanes of one exit is a fork too, and a journey to that exit takes the straight one, or else the left one.
 - A journey with no permitted way is a finding and not a mistake. It's listed but not drawn, and the exit code is 0.
 - A usual journey's line ends where it first enters a section in the same lane as a lower-numbered one that has the same way from there. It runs into the line of the lowest such journey, at a dot in its own colour, and has no diamonds or arrowhead beyond that. The legend keeps its whole count, and adds "joins 3". The report doesn't mention joins.
