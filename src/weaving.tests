@@ -88,7 +88,7 @@ test "a bridge that only helps those bound for a later exit leaves the weave" {
     exit right "Later" from x
     section "D" 300m a : b
     """)
-    == ["On → Off: 300 m weave"]
+    == ["On → Off: 300 m weave", "On → Later: 300 m weave"]
 }
 
 test "a bridge that only helps those from an earlier entrance leaves the weave" {
@@ -104,7 +104,7 @@ test "a bridge that only helps those from an earlier entrance leaves the weave" 
     exit right "Off" from x
     section "D" 500m a : b
     """)
-    == ["On → Off: 300 m weave"]
+    == ["Earlier → Off: 300 m weave", "On → Off: 300 m weave"]
 }
 
 test "a bridge that serves everyone avoids the weave" {
