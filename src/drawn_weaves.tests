@@ -40,3 +40,10 @@ test "exactly the sections of each short weave are shaded, bracketed and labelle
     expect_highlights(drawings.of(sketch, short), weaves)
   }
 }
+
+test "between solid lines, the shading and the bracket cover just where the traffic meets" (
+  seed: u64,
+) {
+  sketch = samples.random_corridor(seed)
+  expect_highlights(drawings.of(sketch, 400), models.weaves(plan.parse(sketch.text()).road, 400))
+}

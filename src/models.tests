@@ -240,33 +240,63 @@ pub fn has_forced_meeting(road: Road, first: Size, last: Size) -> Bool {
   }))
 }
 
-pub data PlainWeave { first: Int, last: Int, label: Text }
-
-fn is_weave(road: Road, first: Size, last: Size, entrance: Int, exit: Int) -> Bool {
+// Lists each two movements that must cross between an entrance and an exit, which count from 1.
+fn crossings(
+  road: Road,
+  first: Size,
+  last: Size,
+  entrance: Int,
+  exit: Int,
+) -> List<(Movement, Movement)> {
   all = movements(road, first, last)
-  all.filter(one => one.from == entrance).any(one => all.any(other => {
-    is_rival = if one.to == exit {
-      other.from == 0 and other.to == 0
-    } else {
-      other.from != entrance and other.to == exit
-    }
+  all.filter(one => one.from == entrance).flat_map(one => {
+    rivals = all.filter(other => {
+      if one.to == exit {
+        other.from == 0 and other.to == 0
+      } else {
+        other.from != entrance and other.to == exit
+      }
+    })
 
-    is_rival and all_meet(one.ways, other.ways)
-  }))
+    rivals.filter(other => all_meet(one.ways, other.ways)).map(other => (one, other))
+  })
 }
+
+// Lists the sections in which each has a way with only dashed lines between it and the other's.
+fn meeting_places(road: Road, first: Size, one: Movement, other: Movement) -> List<Int> {
+  List.filled_by(one.ways[0].size, step => first + step).filter(at => {
+    one.ways.any(ours => other.ways.any(theirs => {
+      (a, b) = (ours[at - first].enter, theirs[at - first].enter)
+      road.sections[at].lines[min(a, b)..max(a, b)].all(line => line is :dashed)
+    }))
+  })
+}
+
+fn metres(road: Road, first: Int, last: Int) -> Int {
+  road.sections[first..=last].sum(section => Int(section.length))
+}
+
+// `between_ramps` is how far it is from the entrance to the exit.
+pub data PlainWeave { first: Int, last: Int, label: Text, between_ramps: Int }
 
 pub fn weaves(road: Road, longest: Int) -> List<PlainWeave> {
   var expected = List<PlainWeave>()
   for at, joint in road.joints {
     for i, entrance in joint.ramps.filter(ramp => ramp.kind is :entrance) {
-      for last in at + 1..road.joints.size {
-        length = road.sections[at + 1..=last].sum(section => Int(section.length))
-        for j, exit in road.joints[last].ramps.filter(ramp => ramp.kind is :exit) {
-          if length <= longest and is_weave(road, at + 1, last, i + 1, j + 1) {
-            kind = if entrance.side == exit.side { "weave" } else { "two-sided weave" }
-            label = "{entrance.name} → {exit.name}: {length} m {kind}"
-            expected.push(PlainWeave { first: at + 1, last, label })
-          }
+      for before_exit in at + 1..road.joints.size {
+        for j, exit in road.joints[before_exit].ramps.filter(ramp => ramp.kind is :exit) {
+          stretches = crossings(road, at + 1, before_exit, i + 1, j + 1).map(((one, other)) => {
+            places = meeting_places(road, at + 1, one, other)
+            (first, last) = (places[0], places[places.size - 1])
+            (metres(road, first, last), first, last)
+          })
+
+          (length, first, last) = stretches.min() else continue
+          if length > longest { continue }
+          kind = if entrance.side == exit.side { "weave" } else { "two-sided weave" }
+          label = "{entrance.name} → {exit.name}: {length} m {kind}"
+          between_ramps = metres(road, at + 1, before_exit)
+          expected.push(PlainWeave { first, last, label, between_ramps })
         }
       }
     }

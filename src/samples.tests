@@ -62,6 +62,33 @@ pub fn random_interchange(seed: u64) -> Sketch {
   sketch
 }
 
+// Returns a plan of seven sections, whose three lanes mostly feed straight on. Most lines are
+// solid, so traffic often has to cross far from the ramps that it uses.
+pub fn random_corridor(seed: u64) -> Sketch {
+  var rng = random.new(seed)
+  lanes: List<Text> = ["a", "b", "c"]
+  sections = List.filled_by(7, at => {
+    length = 100 + 100 * rng.below(3)
+    Stretch { name: "S{at}", length, lanes, markings: pick(edit rng, [":", "|", "||"], 2) }
+  })
+
+  var sketch = Sketch { sections, joints: [] }
+  for at in 0..6 {
+    through = if rng.below(4) == 0 { rng.sample(lanes, 2).sorted() } else { copy lanes }
+    sketch.joints.push([Link { kind: :feed, from: through, to: through }])
+    for _ in 0..rng.below(10) {
+      link = random_link(edit rng, sketch, at)
+
+      // Each has a level of its own, so it can lead to any lane. Few of them are feeds.
+      if link.kind is :feed and rng.below(4) > 0 { continue }
+      sketch.joints[at].push(Link { ..link, level: sketch.joints[at].size })
+      if sketch.has_repeat(at) or sketch.has_crossing(at) { _ = sketch.joints[at].pop() }
+    }
+  }
+
+  sketch
+}
+
 // Returns a plan with the usual journeys, whose sections are from 1 to 6 m long, so that a model
 // can try every metre. Most of its lanes feed on side by side, and some on a bridge.
 pub fn cramped_sketch(seed: u64) -> Sketch {

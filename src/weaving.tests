@@ -151,20 +151,61 @@ fn interchanges(seed: u64) -> List<Road> {
   List.filled_by(5, extra => plan.parse(samples.random_interchange(seed +% u64(extra)).text()).road)
 }
 
+fn expect_plain_weaves(road: Road, longest: Metres) {
+  found =
+    find_weaves(road, longest).map(weave => (Int(weave.first), Int(weave.last), weave.summary()))
+  expect found == models.weaves(road, longest).map(weave => (weave.first, weave.last, weave.label))
+}
+
 test "the weaves are those where every pair of permitted ways meets" (seed: u64) {
-  for road in random_roads(seed) {
-    found =
-      find_weaves(road, 800).map(weave => (Int(weave.first), Int(weave.last), weave.summary()))
-    expect found == models.weaves(road, 800).map(weave => (weave.first, weave.last, weave.label))
+  for road in random_roads(seed) { expect_plain_weaves(road, 800) }
+}
+
+test "between solid lines, a weave is the shortest stretch over which two streams meet" (
+  seed: u64,
+) {
+  road = plan.parse(samples.random_corridor(seed).text()).road
+  for longest in [100, 300, 600, 1500] { expect_plain_weaves(road, longest) }
+}
+
+// This knows nothing of where two streams meet.
+test "a weave lies between its ramps, so it's never lost if they're close enough" (seed: u64) {
+  road = plan.parse(samples.random_corridor(seed).text()).road
+  starts = road.starts()
+  for weave in find_weaves(road, 10_000) {
+    first = joint_of(road, weave.entrance) + 1
+    last = joint_of(road, weave.exit)
+    expect first <= weave.first <= weave.last <= last
+    expect find_weaves(road, starts[last + 1] - starts[first]).has(weave)
   }
 }
 
-test "a stretch has a weave exactly if some two streams of traffic can't keep apart" (seed: u64) {
+fn joint_of(road: Road, ramp: Ramp) -> Int {
+  road.joints.find_where(joint => joint.ramps.has(ramp)) else panic("it's on the road")
+}
+
+test "with only dashed lines, every weave runs from its entrance to its exit" (seed: u64) {
+  for sketch in samples.batch(seed) {
+    road = plan.parse(sketch.text().replace("||", ":").replace("|", ":")).road
+    weaves = find_weaves(road, 600)
+    expect weaves.map(weave => weave.summary())
+      == models.weaves(road, 10_000)
+        .filter(each => each.between_ramps <= 600)
+        .map(each => each.label)
+    for weave in weaves {
+      expect weave.first == joint_of(road, weave.entrance) + 1
+      expect weave.last == joint_of(road, weave.exit)
+    }
+  }
+}
+
+test "two joints' ramps have a weave exactly if some two streams can't keep apart" (seed: u64) {
   for road in random_roads(seed) {
     weaves = find_weaves(road, 10_000)
     for first in 1..road.joints.size {
       for last in first..road.joints.size {
-        expect weaves.any(weave => weave.first == first and weave.last == last)
+        (before, after) = (road.joints[first - 1].ramps, road.joints[last].ramps)
+        expect weaves.any(weave => before.has(weave.entrance) and after.has(weave.exit))
           == models.has_forced_meeting(road, first, last)
       }
     }
