@@ -9,7 +9,7 @@
 3. A journey only follows connections that I listed, and never crosses a solid line, in the plan or in the picture.
 4. Without `--room`, or if it's too tight, no permitted way has fewer lane changes than the journey that's shown. A journey is only called impossible if there's no permitted way.
 5. No other sideways offsets would put fewer bends in the through lanes.
-6. Every short stretch where entering and exiting traffic must cross is highlighted, and no other is.
+6. Every short stretch where entering and exiting traffic must cross is highlighted, and no other is. Ramps other than those beside the weave's entrance and exit aren't tried as origins or destinations.
 7. I can follow each journey that has a way, along its own line and those that it joins, and I pass exactly its lane changes.
 8. With `--room`, a journey or movement is called too tight exactly when it has a permitted way and none with room.
 9. Any other journey that's drawn then has room, and no way with room has fewer lane changes.
@@ -43,7 +43,8 @@
 - Two bridges on the same level can't cross each other.
 - A weave is named for an entrance and an exit. Either the entrance's traffic, going anywhere else, must cross the exit's, coming from anywhere else, or traffic from the one to the other must cross the through traffic. "Anywhere else" is the highway, or another ramp between the same two sections. Having to share a lane counts as crossing.
 - Drivers who stay on the highway are tried twice: all of them, and only those with a permitted way on to the last section. Drivers who arrive along it are too: all, and only those who had a permitted way from the first section. Any combination that must cross is a weave, listed once.
-- A weave is short if it's 600 m or less from the entrance to the exit, unless `--short` gives another length.
+- Two streams that must cross meet in a section if each has a permitted way through it with no solid line or strip of land between the two. Their weave runs from the start of the first such section to the end of the last, however far apart the ramps are. Of several combinations, the shortest stretch counts, and then the earliest.
+- A weave is short if that stretch is 600 m or less, unless `--short` gives another length. Weaves are listed by entrance and then by exit, in the plan's order, wherever their stretches lie.
 - Ramps on opposite sides make a two-sided weave. That goes by where they lie, and not by the lanes that they meet, so an entrance on the right that's bridged to the left lane makes a plain weave with an exit on the right.
 - A weave can span several sections, and its length is their sum. There's none if solid lines make one of the two crossing movements impossible, or if a bridge lets them stay apart in every combination.
 - Every section after the first needs a feed, and no connection can come before the first section or after the last.

@@ -8,6 +8,9 @@
 //
 // A bridge may only help those who use another ramp further up or down the road. So a driver on the
 // highway is also tried as one who came from its first section, or who is bound for its last.
+//
+// The two meet in a section if they can drive through it with only dashed lines between them. Their
+// weave runs from the first such section to the last, however far away the ramps are.
 import ./continuity
 import ./names { among_words }
 import ./road { Joint, Metres, Ramp, Road, Section }
@@ -24,61 +27,98 @@ pub fn Weave.summary(self) -> Text {
   "{among_words(@entrance.name)} → {among_words(@exit.name)}: {@length} m {@kind()}"
 }
 
-// Where the two drivers can be in one section. A driver can use any lane of a group of lanes with
+// The sections from `first` to `last`.
+data Stretch { first: Size, last: Size }
+
+// Returns the least stretch that covers both.
+fn covering(one: Stretch?, other: Stretch?) -> Stretch? {
+  a = one else return other
+  b = other else return one
+  Stretch { first: min(a.first, b.first), last: max(a.last, b.last) }
+}
+
+// Says which stretches of a road are short. `starts` has the distance to each section.
+data Ruler { starts: List<Int>, longest: Metres }
+
+fn Ruler.length(self, stretch: Stretch) -> Int {
+  @starts[stretch.last + 1] - @starts[stretch.first]
+}
+
+fn Ruler.is_short(self, stretch: Stretch) -> Bool { @length(stretch) <= @longest }
+
+// A stretch only ever grows, so all that are too long can stand as one, which is the whole road.
+fn Ruler.rounded(self, stretch: Stretch) -> Stretch {
+  if @is_short(stretch) { stretch } else { Stretch { first: 0, last: @starts.size - 2 } }
+}
+
+// Where the two drivers can be in section `at`. A driver can use any lane of a group of lanes with
 // only dashed lines between them, so a group stands for its lanes.
 type Drivers {
+  at: Size,
   // Has the leftmost lane of each lane's group.
   groups: List<Int>,
-  entering: Set<Int> = Set(),
-  other: Set<Int> = Set(),
+  // The groups that the entering driver and the other can be in, and the stretch over which they
+  // can have met on their ways there.
+  met: Map<(Int, Int), Stretch?> = Map(),
   // The groups that they can be in while apart, and whether the entering driver is on the left.
   apart: Set<(Int, Int, Bool)> = Set(),
 }
 
-fn Drivers.new(section: Section) -> Drivers {
-  Drivers { groups: section.all_lanes().map(lane => routing.reach(section, lane).0) }
+fn Drivers.new(road: Road, at: Size) -> Drivers {
+  section = road.sections[at]
+  Drivers { at, groups: section.all_lanes().map(lane => routing.reach(section, lane).0) }
 }
 
 fn Drivers.can_be_apart(self, entering: Int, other: Int) -> Bool {
   entering != other and @apart.has((@groups[entering], @groups[other], entering < other))
 }
 
-fn Drivers.allow_apart(edit self, entering: Int, other: Int) {
-  if entering != other {
-    _ = @apart.add((@groups[entering], @groups[other], entering < other))
-  }
+// Lets them come into the section by these lanes, having met over the stretch `before`.
+fn Drivers.allow(edit self, entering: Int, other: Int, before: Stretch?, are_apart: Bool) {
+  groups = (@groups[entering], @groups[other])
+  if are_apart and entering != other { _ = @apart.add((groups.0, groups.1, entering < other)) }
+  edit met = @met.get_or_insert(groups, none)
+  met = covering(met, before)
+  if groups.0 == groups.1 { met = covering(met, Stretch { first: @at, last: @at }) }
 }
 
-// Each driver comes into the section by one of the lanes given for them.
-fn Drivers.arriving(section: Section, for_entering: [Int], for_other: [Int]) -> Drivers {
-  var drivers = Drivers(section)
-  for other in for_other { _ = drivers.other.add(drivers.groups[other]) }
+// Each driver comes into section `at` by one of the lanes given for them.
+fn Drivers.arriving(road: Road, at: Size, for_entering: [Int], for_other: [Int]) -> Drivers {
+  var drivers = Drivers(road, at)
   for lane in for_entering {
-    _ = drivers.entering.add(drivers.groups[lane])
-    for other in for_other { drivers.allow_apart(lane, other) }
+    for other in for_other { drivers.allow(lane, other, none, true) }
   }
 
   drivers
 }
 
-fn Drivers.after_joint(self, joint: Joint, section: Section) -> Drivers {
-  var next = Drivers(section)
-  for feed in joint.feeds {
-    if @entering.has(@groups[feed.from]) { _ = next.entering.add(next.groups[feed.to]) }
-    if @other.has(@groups[feed.from]) { _ = next.other.add(next.groups[feed.to]) }
-    for beside in joint.feeds {
-      if @can_be_apart(feed.from, beside.from) { next.allow_apart(feed.to, beside.to) }
+fn Drivers.after_joint(self, road: Road, ruler: Ruler) -> Drivers {
+  var next = Drivers(road, @at + 1)
+  feeds = road.joints[@at].feeds
+  for feed in feeds {
+    for beside in feeds {
+      met = @met.get((@groups[feed.from], @groups[beside.from])) else continue
+      before = met.map(stretch => ruler.rounded(stretch))
+      next.allow(feed.to, beside.to, before, @can_be_apart(feed.from, beside.from))
     }
   }
 
   next
 }
 
-// Each driver has to leave the section by one of the lanes given for them.
-fn Drivers.must_cross(self, for_entering: [Int], for_other: [Int]) -> Bool {
-  for_entering.any(lane => @entering.has(@groups[lane]))
-    and for_other.any(lane => @other.has(@groups[lane]))
-    and not for_entering.any(lane => for_other.any(other => @can_be_apart(lane, other)))
+// Each driver has to leave the section by one of the lanes given for them. If they must then cross,
+// this returns the stretch over which they meet.
+fn Drivers.crossing(self, for_entering: [Int], for_other: [Int]) -> Stretch? {
+  var whole: Stretch? = none
+  for lane in for_entering {
+    for other in for_other {
+      if @can_be_apart(lane, other) { return none }
+      met = @met.get((@groups[lane], @groups[other])) else continue
+      whole = covering(whole, met)
+    }
+  }
+
+  whole
 }
 
 // The lanes by which the highway's own traffic leaves the section before a joint, and enters the
@@ -111,66 +151,84 @@ fn other_ramps(joint: Joint, ramp: Ramp) -> List<List<Int>> {
   others.map(other => other.highway_lanes())
 }
 
-// `pairs` has the entering driver with one from each other origin, and `highway_pairs` has those of
-// them in which the other comes along the highway.
-fn is_weave(
-  pairs: [Drivers],
-  highway_pairs: [Drivers],
-  exit: Ramp,
-  joint: Joint,
-  staying: [List<Int>],
-) -> Bool {
+// The traffic from some entrances, which fares alike from here on. `pairs` has the entering driver
+// with one from each other origin, and in the first `along_highway` of them that's the highway.
+type Party { entrances: List<Size>, pairs: List<Drivers>, along_highway: Size }
+
+// Returns the stretch of each combination that must cross at an exit.
+fn Party.crossings(self, exit: Ramp, joint: Joint, staying: [List<Int>]) -> List<Stretch> {
   leaving = exit.highway_lanes()
   onward = staying + other_ramps(joint, exit)
 
   // Either the other driver takes the exit, or the entering one does, across the through traffic.
-  pairs.any(drivers => onward.any(lanes => drivers.must_cross(lanes, leaving)))
-    or highway_pairs.any(drivers => staying.any(lanes => drivers.must_cross(leaving, lanes)))
+  @pairs.flat_map(drivers => onward.filter_map(lanes => drivers.crossing(lanes, leaving)))
+    + @pairs[..@along_highway].flat_map(
+      drivers => staying.filter_map(lanes => drivers.crossing(leaving, lanes))
+    )
 }
 
-// Returns the weaves that begin at `entrance`, which leads into section `first`.
-fn weaves_from(
-  road: Road,
-  highway: [Highway],
-  entrance: Ramp,
-  first: Size,
-  longest: Metres,
-) -> List<Weave> {
-  var weaves = List<Weave>(), length = 0
-  arriving = highway[first - 1].arriving
-  var pairs = (arriving + other_ramps(road.joints[first - 1], entrance)).map(lanes => {
-    Drivers.arriving(road.sections[first], entrance.highway_lanes(), lanes)
-  })
+// All that a party's weaves depend on, from the section that it's in.
+data Outlook {
+  along_highway: Size,
+  met: List<List<((Int, Int), Stretch?)>>,
+  apart: List<List<(Int, Int, Bool)>>,
+}
 
-  for last in first..road.joints.size {
-    length += road.sections[last].length
-    if length > longest { break }
+fn Party.outlook(self) -> Outlook {
+  Outlook {
+    along_highway: @along_highway,
+    met: @pairs.map(drivers => drivers.met.map((groups, stretch) => (groups, stretch))),
+    apart: @pairs.map(drivers => drivers.apart.keys()),
+  }
+}
 
-    joint = road.joints[last]
-    for exit in joint.ramps {
-      if exit.kind is :exit
-          and is_weave(pairs, pairs[..arriving.size], exit, joint, highway[last].staying) {
-        weaves.push(Weave { entrance, exit, first, last, length })
-      }
-    }
-
-    pairs = pairs.map(drivers => drivers.after_joint(joint, road.sections[last + 1]))
+// Takes the parties into the next section. Those with the same outlook become one, or else the time
+// would grow with the road's length times its entrances.
+fn after_joint(take parties: List<Party>, road: Road, ruler: Ruler) -> List<Party> {
+  var next = List<Party>(), known = Map<Outlook, Size>()
+  for edit party in parties {
+    party.pairs = party.pairs.map(drivers => drivers.after_joint(road, ruler))
   }
 
-  weaves
+  for party in take parties {
+    index = known.get_or_insert(party.outlook(), next.size)
+    if index < next.size { next[index].entrances.extend(party.entrances) } else { next.push(party) }
+  }
+
+  next
 }
 
 // Returns the weaves that are no longer than `longest`, in the order of their entrances.
 pub fn find_weaves(road: Road, longest: Metres) -> List<Weave> {
   highway = highway_traffic(road)
-  var weaves = List<Weave>()
+  ruler = Ruler { starts: road.starts(), longest }
+  var entrances = List<Ramp>(), weaves = List<List<Weave>>(), parties = List<Party>()
   for at, joint in road.joints {
-    for ramp in joint.ramps {
-      if ramp.kind is :entrance {
-        weaves.append(weaves_from(road, highway, ramp, at + 1, longest))
+    for exit in joint.ramps.filter(ramp => ramp.kind is :exit) {
+      for party in parties {
+        stretches = party.crossings(exit, joint, highway[at].staying)
+        shortest = stretches.min_by(each => (ruler.length(each), each.first)) else continue
+        if not ruler.is_short(shortest) { continue }
+        Stretch { first, last } = shortest
+        length = ruler.length(shortest)
+        for index in party.entrances {
+          weaves[index].push(Weave { entrance: entrances[index], exit, first, last, length })
+        }
       }
+    }
+
+    parties = after_joint(parties, road, ruler)
+    for entrance in joint.ramps.filter(ramp => ramp.kind is :entrance) {
+      arriving = highway[at].arriving
+      pairs = (arriving + other_ramps(joint, entrance)).map(lanes => {
+        Drivers.arriving(road, at + 1, entrance.highway_lanes(), lanes)
+      })
+
+      parties.push(Party { entrances: [entrances.size], pairs, along_highway: arriving.size })
+      entrances.push(entrance)
+      weaves.push([])
     }
   }
 
-  weaves
+  weaves.flat_map(each => each)
 }
