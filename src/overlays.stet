@@ -87,7 +87,8 @@ fn weave_brackets(study: Study, page: Layout) -> List<Bracket> {
   for weave in study.weaves {
     span = Span { left: page.sections[weave.first].left, right: page.sections[weave.last].right }
     var bracket = Bracket { span, label: weave.summary(), row: 0 }
-    bracket.row = row_ends.find_where(end => end + 12 < bracket.left()) else row_ends.size
+    left = bracket.left()
+    bracket.row = row_ends.find_where(end => end + 12 < left) else row_ends.size
     row_ends.grow_to(bracket.row + 1, 0)
     row_ends[bracket.row] = bracket.right()
     brackets.push(bracket)
