@@ -91,6 +91,23 @@ test "a refused plan leaves the output alone" with scenarios {
   })
 }
 
+test "lanes called L#1, L#2 and L#3 are refused" with scenarios {
+  with_tool(() => {
+    write_file(
+      "plan",
+      """
+        section "A" 500m L#1 : L#2 : L#3
+        feed L#1 L#2
+        section "B" 500m L#1 : L#2
+        """,
+    )
+    expect run_command("plan --report") == CommandResult {
+      exit_code: 1,
+      stderr: "lanes: line 1: a `#` needs a space before it to start a comment, and can't be in a lane's name\n",
+    }
+  })
+}
+
 test "a plan that comes through a pipe isn't overwritten" with scenarios {
   with_tool(() => {
     expect run_command("- -o small", input: small_plan).exit_code == 2
