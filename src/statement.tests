@@ -56,3 +56,31 @@ test "a name that shows nothing is blank, whatever it's made of" {
 test "any line is split or refused" (text: Text) {
   _ = Statement(1, text) catch _ { return }
 }
+
+// Writes the tokens of a line with a space, a tab or nothing between them.
+fn written(pieces: [(u8, u8)]) -> Text {
+  tokens: List<Text> = ["a", "500m", "é", ":", "|", "||", `"Mill"`, `"No. 4"`]
+  gaps: List<Text> = ["", " ", "\t"]
+  pieces
+    .map(((token, gap)) => gaps[Int(gap) % gaps.size] + tokens[Int(token) % tokens.size])
+    .join("")
+}
+
+test "wherever a # is, it's in a quoted name, starts a comment after a space, or is refused" (
+  pieces: List<(u8, u8)>,
+) {
+  line = written(pieces).char_list().map(c => "{c}")
+  for cut in 0..=line.size {
+    (before, after) = (line[..cut].join(""), line[cut..].join(""))
+    marked = "{before}#{after}"
+    if before.count("\"") % 2 == 1 {
+      tokens = Statement(3, marked).tokens
+      expect tokens.size == Statement(3, before + after).tokens.size
+      expect tokens.any(token => token is :quoted(name) and name.contains("#"))
+    } else if before.is_empty() or before.ends_with(" ") or before.ends_with("\t") {
+      expect Statement(3, "{marked}#\"").tokens == Statement(3, before).tokens
+    } else {
+      expect Statement(3, marked) fails Mistake { line_number: 3, .. }
+    }
+  }
+}
