@@ -52,6 +52,7 @@
 - A length is a whole number of metres up to a billion, and a bridge's level is at most 255.
 - A name can't be blank or invisible, or hold a double quote or a control character.
 - A name in a right-to-left script, such as Hebrew, has the invisible marks U+2068 and U+2069 around it where it could turn an arrow or a number around, in the report too.
+- A no-break space doesn't part words, so a `#` straight after one is refused.
 - A line ends with LF or CR LF. Any other kind of line break between two pieces of text is refused.
 - The line between two lanes that run side by side from one section to the next is drawn solid if it's solid in either. There's no line if a strip of land parts them in either, or if a feed on their level leads from one to the other.
 - Where a lane opens or ends beside one that carries on at ground level, even as a ramp, the line between them runs along the taper, solid or dashed as in the section that has both. It's only left out where lanes on the ground merge or fork across it. There's none between two lanes that both open or both end.

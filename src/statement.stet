@@ -20,7 +20,18 @@ pub fn Statement.new(line_number: Int, text: Str) -> Statement {
   }
 
   var scanner = scan.new(text, scan.Comments { line: "#" }), tokens = List<Token>()
-  while scanner.skip_to_token() is not none { tokens.push(next_token(edit scanner, line_number)) }
+  while scanner.skip_to_token() is not none {
+    tokens.push(next_token(edit scanner, line_number))
+
+    // As a comment, it would cut a name such as L#1 short, and hide the rest of the line.
+    if scanner.rest.starts_with("#") {
+      fail Mistake {
+        line_number,
+        message: "a `#` needs a space before it to start a comment, and can't be in a lane's name",
+      }
+    }
+  }
+
   Statement { line_number, tokens }
 }
 
