@@ -115,6 +115,32 @@ test "a plan that comes through a pipe isn't overwritten" with scenarios {
   })
 }
 
+const two_sections = "section \"A\" 500m a : b\nfeed a b\nsection \"B\" 500m a : b\n"
+
+test "nor is a draft that a pipe fills in" with scenarios {
+  draft = two_sections.replace("\"B\" 500m", "\"B\" TBD")
+  with_tool(() => {
+    write_file("plan", draft)
+    expect run_command("- -o plan", input: two_sections) == CommandResult {
+      exit_code: 2,
+      stderr: "lanes: won't overwrite plan, which may be where the plan came from\n",
+    }
+
+    expect read_file("plan") == draft
+  })
+}
+
+test "an earlier picture is replaced, though the plan comes through a pipe" with scenarios {
+  with_tool(() => {
+    write_file(
+      "out.svg",
+      "<svg xmlns=\"http://www.w3.org/2000/svg\" width=\"10\" height=\"10\"></svg>\n",
+    )
+    expect run_command("- -o out.svg", input: two_sections) == CommandResult {}
+    expect read_file("out.svg") == run_command("-", input: two_sections).stdout
+  })
+}
+
 test "files that can't be used" with scenarios {
   with_tool(() => {
     write_file("binary", [u8(0xff)])

@@ -55,6 +55,17 @@ sed 's/$/ # edited/' plan | "$PROGRAM" - -o $OUT
 timeout 10 sh -c 'cat plan > fifo' & "$PROGRAM" fifo -o $OUT; code=$?; wait; exit $code
 END
 
+# Bash passes a here-string this large in a temporary file, and not through a pipe.
+for at in $(seq 3000); do printf 'section "S%s" 500m a : b\nfeed a b\n' $at; done > large
+echo 'section "End" 500m a : b' >> large
+cp large kept
+expect_exit 2 bash -c '"$PROGRAM" - -o large <<< "$(cat large)"'
+cmp large kept
+
+printf 'section "Caf\351" 500m a\n' | tee latin > kept
+expect_exit 2 sh -c 'iconv -f latin1 -t utf8 latin | "$PROGRAM" - -o latin'
+cmp latin kept
+
 sed 's/feed a b/feed a b to b a/' plan > crossed
 expect_exit 1 "$PROGRAM" crossed
 expect_text err 'without a bridge'
