@@ -1,6 +1,6 @@
 // These tests run the real main on a simulated machine.
 import tasks
-import server/scenarios { CommandResult, read_file, run_command, write_file }
+import server/scenarios { CommandResult, read_file, read_file_bytes, run_command, write_file }
 
 const small_plan = """
   title "A1"
@@ -138,6 +138,27 @@ test "an earlier picture is replaced, though the plan comes through a pipe" with
     )
     expect run_command("- -o out.svg", input: two_sections) == CommandResult {}
     expect read_file("out.svg") == run_command("-", input: two_sections).stdout
+  })
+}
+
+test "with a plan on standard input, -o only replaces an empty file, a picture or a report" (
+  beginning: u8,
+  kept: u8,
+  rest: List<u8>,
+) with scenarios {
+  beginnings: List<Text> = ["<svg", "Lanes, from left to right", " <svg", "<SVG", small_plan, ""]
+  whole = beginnings[Int(beginning) % beginnings.size]
+  earlier = concat([whole[..max(0, whole.size - Int(kept) % 3)], rest])
+  with_tool(() => {
+    write_file("out", earlier)
+    result = run_command("- -o out", input: two_sections)
+    if earlier.is_empty() or beginnings[..2].any(each => earlier.starts_with(each)) {
+      expect result == CommandResult {}
+      expect read_file("out") == run_command("-", input: two_sections).stdout
+    } else {
+      expect result.exit_code == 2 and result.stderr.contains("won't overwrite")
+      expect read_file_bytes("out") == earlier
+    }
   })
 }
 

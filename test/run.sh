@@ -26,29 +26,61 @@ END
 expect_exit 0 "$PROGRAM" plan -o saved
 expect_text saved Weir
 
-# However the plan gets to the program, the output replaces an earlier one, and never the plan.
-cp plan original
+# Runs $command with a file that holds $1 as its output, and checks that it's replaced.
+expect_replaced() {
+  printf %s "$1" > redirected
+  OUT=redirected expect_exit 0 bash -c "$command"
+  cmp saved redirected
+}
+
+# Runs $command with the output $1, and checks that it's refused with $2 and left alone.
+expect_kept() {
+  cp "$1" kept
+  OUT=$1 expect_exit 2 bash -c "$command"
+  expect_text err "$2"
+  cmp "$1" kept
+}
+
+# The comments make the plan too large for bash to pass a here-string through a pipe.
+seq 20000 | sed 's/^/# /' >> plan
 ln -s plan link
 ln plan twin
+ln -s /dev/stdin input
+cp plan copy
+echo Notes > notes
 mkfifo fifo
-while read -r command <&3; do
-  for earlier in '' 'Notes'; do
-    echo "$earlier" > redirected
-    OUT=redirected expect_exit 0 sh -c "$command"
-    cmp saved redirected
-  done
 
-  OUT=redirected expect_exit 0 sh -c "$command"
-  for output in plan link twin; do
-    OUT=$output expect_exit 2 sh -c "$command"
-    expect_text err 'would overwrite'
-    cmp $output original
-  done
+# If the command names the plan's file, the output replaces anything but that.
+for command in '"$PROGRAM" plan -o $OUT' '"$PROGRAM" link -o $OUT' '"$PROGRAM" plan -o $OUT < plan'; do
+  for earlier in '' Notes "$(cat saved)"; do expect_replaced "$earlier"; done
+  for output in plan link twin; do expect_kept $output 'would overwrite the plan'; done
+done
+
+# However else the plan gets to the program, the output only replaces an earlier one.
+while read -r command <&3; do
+  for earlier in '' "$(cat saved)" "$("$PROGRAM" plan --report)"; do expect_replaced "$earlier"; done
+  for output in plan link twin notes; do expect_kept $output "won't overwrite"; done
+  rm redirected
+  OUT=redirected expect_exit 0 bash -c "$command"
+  OUT=/dev/null expect_exit 0 bash -c "$command"
+
+  # Standard output is added to, and not replaced.
+  OUT=/dev/stdout expect_exit 0 bash -c "echo Notes; $command"
+  cat notes saved | cmp - out
+  OUT=/dev/stdout expect_exit 2 bash -c "exec >> plan; $command"
+  cmp plan copy
 done 3<<'END'
-"$PROGRAM" plan -o $OUT
 "$PROGRAM" - -o $OUT < plan
 "$PROGRAM" - -o $OUT <> plan
+"$PROGRAM" - -o $OUT < copy
+"$PROGRAM" - -o $OUT <<< "$(cat plan)"
 "$PROGRAM" /dev/stdin -o $OUT < plan
+"$PROGRAM" /dev/stdin -o $OUT <> copy
+"$PROGRAM" /dev/stdin -o $OUT <<< "$(cat plan)"
+"$PROGRAM" /dev/fd/0 -o $OUT < copy
+"$PROGRAM" input -o $OUT < copy
+"$PROGRAM" /dev/fd/4 -o $OUT 4<<< "$(cat plan)"
+"$PROGRAM" <(cat plan) -o $OUT
 cat plan | "$PROGRAM" - -o $OUT
 cat plan | "$PROGRAM" /dev/stdin -o $OUT
 sed 's/$/ # edited/' plan | "$PROGRAM" - -o $OUT
