@@ -2,6 +2,7 @@
 
 ## Open questions about the spec
 - The road is to be drawn as it was before journeys kept straight on. Does that include each section's width on the page? For now it doesn't. A section is widened to fit the diamonds in it, so where a journey's new way changes lanes somewhere else, or beside other journeys, a section may get wider or narrower. Its offsets, shading and weaves stay the same.
+- A report begins with its plan's title, if there is one, and not with `Lanes, from left to right`. So with such a plan on standard input, `--report -o FILE` won't replace its own earlier report. Should it? For now it doesn't, as the ticket gives just those beginnings.
 
 ## Rules that must always hold
 1. My lanes are drawn in the left-to-right order that I gave them.
@@ -15,6 +16,7 @@
 9. Any other journey that's drawn then has room, and no way with room has fewer lane changes.
 10. The report and the picture show the same way for each journey.
 11. The offsets, the shading and the weaves never depend on which branch a journey takes.
+12. `-o` never destroys my plan, however it reaches the command.
 
 ## Other rules
 - Following a feed is never a lane change, even at a fork or a merge. Without `--room`, lanes are only changed within a section.
@@ -58,4 +60,6 @@
 - Where a lane opens or ends beside one that carries on at ground level, even as a ramp, the line between them runs along the taper, solid or dashed as in the section that has both. It's only left out where lanes on the ground merge or fork across it. There's none between two lanes that both open or both end.
 - That line keeps to the edge of the lane that carries on, even if the taper leans the other way. If one lane ends and another opens along the same edge, it's solid if either's line is.
 - A section's width grows with the square root of its length, and with what has to be written in it.
-- `-o` never replaces the plan. A pipe hides where the plan came from, so then `-o` won't replace any file that holds a valid plan. A refused plan leaves an earlier output alone.
+- A plan that's given as `/dev/stdin`, by a link to it, or as a descriptor of a file that has no name, counts as standard input for `-o`. A file that can't be read then counts as one that mustn't be replaced.
+- `-o /dev/stdout` adds to wherever standard output goes, and is only refused if that's the plan's file or, with standard input or a pipe, any valid plan.
+- A refused plan leaves an earlier output alone.

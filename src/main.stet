@@ -23,30 +23,51 @@ Options is cli.Cli {
 
 type Failure = refused(Text) | cannot_start(Text) | write_failed(Text)
 
-// Returns the plan's bytes, and where they came from if the system can say.
-fn read_input(input: Path?) -> (List<u8>, io.Stat?) {
-  if input is some(path) { return (io.reader(path).read_all(), io.stat(path)) }
-  redirected = io.open_stdin() else return (io.stdin().read_all(), none)
-  (redirected.read_all(), redirected.stat())
+// Says whether `input` names the plan's own file. A pipe or standard input hides where the plan
+// came from, and so does a temporary file that has no name, as a shell makes for a here-string.
+fn is_own_file(input: Path) -> Bool {
+  if io.stat_no_follow(input)?.kind == :file { return true }
+  if io.stat(input)?.kind != :file or io.is_same_file(input, "/dev/stdin") { return false }
+  _ = io.real_path(input) catch io.Error { reason: :missing, .. } { return false }
+  true
 }
 
-fn would_overwrite_plan(output: Path, source: io.Stat?) -> Bool {
-  old_output = io.stat(output) else return false
-  if old_output.kind is not :file { return false }
-  if source is some(file) and file.kind is :file { return file.is_same_file(old_output) }
+fn looks_like_output(path: Path) -> Bool {
+  var file = io.reader(path) catch io.Error { reason: :denied, .. } { return false }
+  _ = file.fill(report.lanes_heading.size)
+  file.buffered().starts_with("<svg") or file.buffered().starts_with(report.lanes_heading)
+}
 
-  // A pipe hides its source, which could be any plan that the user can read.
-  text = io.read_text(output) catch io.Error { reason: :denied | :not_utf8, .. } { return false }
+fn holds_valid_plan(path: Path) -> Bool {
+  text = io.read_text(path) catch io.Error { reason: :denied | :not_utf8, .. } { return false }
   _ = plan.parse(text) catch _ { return false }
   true
 }
 
-fn read_plan(options: Options) -> List<u8> {
-  (bytes, source) = read_input(options.file.path())
-  if options.out?.path() is some(output) and would_overwrite_plan(output, source) {
-    fail Failure.cannot_start("--out would overwrite the plan")
+// Fails if writing to `output` could destroy the plan.
+fn check_output(output: Path, input: Path?) {
+  existing = io.stat(output) else return
+  if existing.kind is not :file { return }
+  if input is some(path) and is_own_file(path) {
+    if io.is_same_file(path, output) { fail Failure.cannot_start("--out would overwrite the plan") }
+    return
   }
 
+  // Standard output is added to and not replaced, so it can go on to a log or a longer page.
+  is_safe = if output.display() is "/dev/stdout" | "/dev/fd/1" {
+    not holds_valid_plan(output)
+  } else {
+    existing.size == 0 or looks_like_output(output)
+  }
+
+  if not is_safe {
+    fail Failure.cannot_start("won't overwrite {output}, which may be where the plan came from")
+  }
+}
+
+fn read_plan(options: Options) -> List<u8> {
+  bytes = io.reader_or_stdin(options.file.path()).read_all()
+  if options.out?.path() is some(output) { check_output(output, options.file.path()) }
   bytes
 }
 

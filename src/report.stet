@@ -5,11 +5,13 @@ import ./names { among_words }
 import ./road { Section }
 import ./study { Route, Study }
 
+pub const lanes_heading = "Lanes, from left to right"
+
 pub fn write(study: Study) -> Text {
   var out = ""
   if study.title is some(title) { out.add("{title}\n\n") }
 
-  out.add("Lanes, from left to right\n")
+  out.add("{lanes_heading}\n")
   for at, section in study.road.sections {
     out.add("  {among_words(section.name)}, {section.length} m\n")
     for lane, name in section.lanes {
