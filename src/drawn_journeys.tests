@@ -495,3 +495,27 @@ test "a journey never bends onto an exit that its lane also feeds straight on" (
     }
   }
 }
+
+test "with five journeys in a lane, a diamond is on the dashed line and not on another journey" {
+  drawing = drawings.of_plan("""
+    section "A" 500m a : b
+    feed a b
+    entrance right "On 1" to b
+    section "B" 900m a : b
+    feed a b
+    entrance right "On 2" to b
+    section "C" 900m a : b
+    feed a b
+    exit right "Off" from b
+    section "D" 500m a : b
+    journey from start lane b to end
+    journey from "On 1" to end
+    journey from "On 2" to end
+    journey from start lane b to "Off"
+    journey from start lane a to "Off"
+    """)
+  all = traces(drawing)
+  [(_, y)] = marks(drawing, "mark change", all[4].colour) else panic("it changes lanes once")
+  expect all[0].pieces.all(piece => piece.sweep.start != y)
+  expect y == drawing.lanes(2)[0].bottom.start
+}
