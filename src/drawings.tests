@@ -165,6 +165,24 @@ fn read_band(element: Element) -> Band {
 
 pub fn Sweep.spans(self, rect: Rect) -> Bool { @left == rect.left and @right == rect.right }
 
+// Says whether the curve comes within `distance` pixels of a point, by walking along it.
+pub fn Sweep.passes(self, x: Int, y: Int, distance: F64) -> Bool {
+  (across, down) = (F64(@right - @left), F64(@end - @start))
+  (to_x, to_y) = (F64(x - @left), F64(y - @start))
+  if to_x < -distance or to_x > across + distance { return false }
+  if @start == @end { return to_y.abs() <= distance }
+
+  turn = F64((@left + @right) / 2 - @left)
+  for step in 0..=400 {
+    t = F64(step) / 400.0
+    off_x = 3.0 * t * (1.0 - t) * turn + t * t * t * across - to_x
+    off_y = t * t * (3.0 - 2.0 * t) * down - to_y
+    if off_x * off_x + off_y * off_y <= distance * distance { return true }
+  }
+
+  false
+}
+
 pub fn Band.rect(self) -> Rect {
   if @top.start != @top.end or @bottom.start != @bottom.end { panic("a band isn't level") }
   Rect { left: @top.left, right: @top.right, top: @top.start, bottom: @bottom.start }

@@ -1,4 +1,5 @@
 // Follows each journey across the SVG, from its number to an arrowhead.
+import random
 import ./drawings { Drawing, Element, Rect, Sweep }
 import ./models { PlainJoin }
 import ./picture
@@ -89,6 +90,11 @@ fn marks(drawing: Drawing, class: Str, colour: Str) -> List<(Int, Int)> {
     bottom = corners.max_by(corner => corner.1) else panic("a mark has corners")
     (top.0, (top.1 + bottom.1) / 2)
   })
+}
+
+// Counts the diamonds of a piece's colour that are centred on it, to the nearest pixel.
+fn diamonds_on(drawing: Drawing, piece: Piece) -> Int {
+  marks(drawing, "mark change", piece.colour).count(((x, y)) => piece.sweep.passes(x, y, 0.6))
 }
 
 fn holding(rects: [Rect], y: Int) -> Int {
@@ -186,8 +192,7 @@ test "a journey keeps to the pavement, and only crosses dashed lines, at a diamo
         } else {
           expect crossed.map(line => line.class) == ["dashed"] and (start - end).abs() == 48
           expect drawing.columns.any(column => column.left < left and right < column.right)
-          expect marks(drawing, "mark change", trace.colour)
-            .has(((left + right) / 2, (start + end) / 2))
+          expect diamonds_on(drawing, piece) == 1
           diamonds += 1
         }
       }
@@ -335,12 +340,9 @@ test "a road that's twice as long makes a picture that's about twice as large" {
 // Counts the diamonds that a trace passes in section `at`.
 fn diamonds_in(drawing: Drawing, trace: Trace, at: Int) -> Int {
   column = drawing.columns[at]
-  trace.pieces.count(piece => {
-    Sweep { left, right, start, end } = piece.sweep
-    column.left <= left
-      and right <= column.right
-      and marks(drawing, "mark change", piece.colour).has(((left + right) / 2, (start + end) / 2))
-  })
+  trace.pieces
+    .filter(piece => column.left <= piece.sweep.left and piece.sweep.right <= column.right)
+    .sum(piece => diamonds_on(drawing, piece))
 }
 
 test "with room, a journey joins one with the same way, and passes just its own changes" (
@@ -518,4 +520,41 @@ test "with five journeys in a lane, a diamond is on the dashed line and not on a
   [(_, y)] = marks(drawing, "mark change", all[4].colour) else panic("it changes lanes once")
   expect all[0].pieces.all(piece => piece.sweep.start != y)
   expect y == drawing.lanes(2)[0].bottom.start
+}
+
+// This looks at the picture alone. A diamond reaches 8 pixels from its centre.
+fn expect_diamonds_on_their_own_lines(drawing: Drawing) {
+  paths = drawing.all("path", "journey") + drawing.all("path", "journey tight")
+  sweeps = paths.flat_map(path => path.sweeps().map(sweep => (path.get("stroke"), sweep)))
+  for colour in Set.of(paths.map(path => path.get("stroke"))) {
+    for (x, y) in marks(drawing, "mark change", colour) {
+      expect drawing.lines.any(line => line.class == "dashed" and line.sweep.passes(x, y, 0.0))
+      near = sweeps.filter(((_, sweep)) => sweep.passes(x, y, 8.0))
+      expect near.map(((stroke, sweep)) => (stroke, sweep.passes(x, y, 0.6))) == [(colour, true)]
+    }
+  }
+}
+
+test "a diamond is where its journey crosses a dashed line, and no other passes its centre" (
+  seed: u64,
+) {
+  for sketch in with_usual(samples.batch(seed)) {
+    expect_diamonds_on_their_own_lines(drawings.of(sketch))
+  }
+
+  expect_diamonds_on_their_own_lines(
+    drawings.of(samples.cramped_sketch(seed), room: 1 + Int(seed % 8))
+  )
+}
+
+test "that holds however many journeys cross the same lines, in either direction" (seed: u64) {
+  var rng = random.new(seed)
+  section = Stretch { name: "S", length: 1, lanes: ["a", "b", "c", "d"], markings: [":", ":", ":"] }
+  errands = List.filled_by(1 + rng.below(40), _ => {
+    Errand { from: :lane(section.lanes[rng.below(4)]), to: :lane(section.lanes[rng.below(4)]) }
+  })
+
+  drawing = drawings.of(Sketch { sections: [section], joints: [], errands })
+  expect_diamonds_on_their_own_lines(drawing)
+  expect traces(drawing).size == errands.size
 }
