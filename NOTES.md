@@ -1,7 +1,6 @@
 # Notes
 
 ## Open questions about the spec
-- The road is to be drawn as it was before journeys kept straight on. Does that include each section's width on the page? For now it doesn't. A section is widened to fit the diamonds in it, so where a journey's new way changes lanes somewhere else, or beside other journeys, a section may get wider or narrower. Its offsets, shading and weaves stay the same.
 - A report begins with its plan's title, if there is one, and not with `Lanes, from left to right`. So with such a plan on standard input, `--report -o FILE` won't replace its own earlier report. Should it? For now it doesn't, as the ticket gives just those beginnings.
 
 ## Rules that must always hold
@@ -11,7 +10,7 @@
 4. Without `--room`, or if it's too tight, no permitted way has fewer lane changes than the journey that's shown. A journey is only called impossible if there's no permitted way.
 5. No other sideways offsets would put fewer bends in the through lanes.
 6. Every short stretch where entering and exiting traffic must cross is highlighted, and no other is. Ramps other than those beside the weave's entrance and exit aren't tried as origins or destinations.
-7. I can follow each journey that has a way, along its own line and those that it joins, and I pass exactly its lane changes.
+7. I can follow each journey that has a way, along its own line and those that it joins, and I pass exactly its lane changes. Only its own diamonds are centred on its line.
 8. With `--room`, a journey or movement is called too tight exactly when it has a permitted way and none with room.
 9. Any other journey that's drawn then has room, and no way with room has fewer lane changes.
 10. The report and the picture show the same way for each journey.
@@ -28,7 +27,7 @@
 - Movements run from the start (any lane) or an entrance, to each later exit or the end (any lane), whatever journeys the plan lists. Those that are too tight or have no permitted way are listed by origin, start first, and then by destination, end last, with ramps in the plan's order.
 - A journey that's too tight has a dotted line, which is a little wider than a plain one.
 - The picture lists those movements too, and each ramp that they name has a warning mark at its sign. An entrance doesn't get one for an exit of the same name.
-- A diamond lies in the section where its change counts, but its place there isn't to scale.
+- A diamond lies in the section where its change counts, but its place there isn't to scale. Journeys that cross the same line in a section do so at least 28 pixels apart, and lower numbers get the first pick of places, from the section's end.
 - The lanes' shading and counts, the through lanes, the offsets and the weaves ignore `--room`.
 - A through lane is one that a driver can use from the first section to the last with no lane change.
 - Of equally good ways, a journey starts in the leftmost lane, takes the straight branch of a fork, and changes as few lanes in each section as it can, so a change shows in the last section that allows it. Of two lanes that are as near, it takes the left one. Those choices are made in the order that the driver meets them, so keeping straight on may bring a later change forward.
@@ -59,7 +58,7 @@
 - The line between two lanes that run side by side from one section to the next is drawn solid if it's solid in either. There's no line if a strip of land parts them in either, or if a feed on their level leads from one to the other.
 - Where a lane opens or ends beside one that carries on at ground level, even as a ramp, the line between them runs along the taper, solid or dashed as in the section that has both. It's only left out where lanes on the ground merge or fork across it. There's none between two lanes that both open or both end.
 - That line keeps to the edge of the lane that carries on, even if the taper leans the other way. If one lane ends and another opens along the same edge, it's solid if either's line is.
-- A section's width grows with the square root of its length, and with what has to be written in it.
+- A section's width grows with the square root of its length, with what has to be written in it, and with its diamonds.
 - A plan that's given as `/dev/stdin`, by a link to it, or as a descriptor of a file that has no name, counts as standard input for `-o`. A file that can't be read then counts as one that mustn't be replaced.
 - `-o /dev/stdout` adds to wherever standard output goes, and is only refused if that's the plan's file or, with standard input or a pipe, any valid plan.
 - A refused plan leaves an earlier output alone.

@@ -116,11 +116,11 @@ pub proof fn tracks_keep_apart(page: Layout, upper: Int, lower: Int) {
   claim page.track_offset(upper) + 3 <= page.track_offset(lower)
 }
 
-// Returns how far before the end of its section a leg starts to change lanes. Journeys that run
-// side by side change at different points.
-pub fn change_room(leg: Leg, track: Track) -> Int {
+// Returns how far before the end of its section a leg starts to change lanes, if it runs along the
+// middle of them. On another track it starts up to 10 pixels earlier or later.
+pub fn change_room(leg: Leg, slot: Size) -> Int {
   if leg.changes() == 0 { return 0 }
-  leg.changes() * change_length + (track.index % 6) * badge_spacing + 8
+  leg.changes() * change_length + slot * change_length / tracks.slots_per_change + 12
 }
 
 // The viewer chooses the font, so this is a guess that's generous for bold Helvetica and its like.
@@ -199,8 +199,9 @@ fn section_width(study: Study, assigned: [Track], tail_length: Int, at: Int) -> 
   if study.room is not none { width = max(width, text_width(length_label(study, at), 12)) }
   var for_changes = 0
   for index, route in study.routes {
-    if route.drawn_legs().get(at - route.journey.trip.first) is some(leg) {
-      for_changes = max(for_changes, change_room(leg, assigned[index]))
+    step = at - route.journey.trip.first
+    if route.drawn_legs().get(step) is some(leg) {
+      for_changes = max(for_changes, change_room(leg, assigned[index].slots[step]))
     }
   }
 

@@ -1,5 +1,5 @@
 // Turns a journey into the curves that show it on the page.
-import ./layout { Layout, Span, badge_spacing, change_length }
+import ./layout { Layout, Span, badge_spacing, change_length, half_lane, lane_width }
 import ./pavement { Curve }
 import ./road { Connection, Level, Ramp, Road }
 import ./routing { Leg }
@@ -8,8 +8,8 @@ import ./study { Study }
 pub data Piece { curve: Curve, level: Level = 0 }
 pub data Point { x: Int, y: Int }
 
-// Each piece begins where the one before it ends. `changes` has the middle of each lane change. If
-// it `joins` another trail, it ends on that one's line.
+// Each piece begins where the one before it ends. `changes` has the points where it crosses a
+// dashed line. If it `joins` another trail, it ends on that one's line.
 pub data Trail {
   number: Int,
   joins: Bool,
@@ -38,11 +38,12 @@ pub fn trace_route(study: Study, page: Layout, index: Int) -> Trail? {
     is_too_tight: route.fit is :too_tight(_),
   }
 
+  offset = page.track_offset(index)
   trail.add_approach(page, index, journey.trip.first, journey.entrance, legs[0].enter)
 
   for step, leg in route.drawn_legs() {
     at = journey.trip.first + step
-    trail.add_leg(page, index, at, leg)
+    trail.add_leg(page, at, leg, page.tracks[index].slots[step], offset)
     if legs.get(step + 1) is some(next) {
       feed = study.road.joints[at].feeds.first_where(
         each => each.from == leg.leave and each.to == next.enter
@@ -56,9 +57,7 @@ pub fn trace_route(study: Study, page: Layout, index: Int) -> Trail? {
   }
 
   // So far the trail has followed the middle of each lane.
-  offset = page.track_offset(index)
   for edit piece in trail.pieces { piece.curve = piece.curve.moved(offset) }
-  for edit change in trail.changes { change.y += offset }
 
   // Its last piece crosses the joint before the join, and moves over to the other's track.
   if route.join is some(join) {
@@ -94,13 +93,23 @@ fn Trail.add_exit(edit self, page: Layout, at: Int, exit: Ramp, lane: Int) {
   @add_straight(tail.left, tail.right - 12, page.y(at + 1, connection.to))
 }
 
-// Lane changes are drawn one at a time, near the section's end.
-fn Trail.add_leg(edit self, page: Layout, index: Int, at: Int, leg: Leg) {
+// Returns how far into a lane change a trail crosses the dashed line, if it runs `toward` pixels
+// nearer to that line than the middle of its lane is.
+fn distance_to_line(toward: Int) -> Int {
+  span = Span { left: 0, right: change_length }
+  Curve { span, start_y: toward, end_y: toward + lane_width }.distance_to(half_lane)
+}
+
+// Lane changes are drawn one at a time, near the section's end. They're shifted so that the trail
+// crosses each line right at its slot, once it has been moved to its track by `offset`.
+fn Trail.add_leg(edit self, page: Layout, at: Int, leg: Leg, slot: Size, offset: Int) {
   span = page.sections[at]
-  var x = span.right - layout.change_room(leg, page.tracks[index]), lane = leg.enter
+  direction = (leg.leave - leg.enter).sign()
+  to_line = distance_to_line(offset * direction)
+  var x = span.right - layout.change_room(leg, slot) + change_length / 2 - to_line, lane = leg.enter
   @add_straight(span.left, x, page.y(at, lane))
   while lane != leg.leave {
-    next = lane + (leg.leave - lane).sign()
+    next = lane + direction
     curve = Curve {
       span: Span { left: x, right: x + change_length },
       start_y: page.y(at, lane),
@@ -108,7 +117,7 @@ fn Trail.add_leg(edit self, page: Layout, index: Int, at: Int, leg: Leg) {
     }
 
     @pieces.push(Piece { curve })
-    @changes.push(Point { x: curve.span.middle(), y: (curve.start_y + curve.end_y) / 2 })
+    @changes.push(Point { x: x + to_line, y: (curve.start_y + curve.end_y) / 2 })
     x += change_length
     lane = next
   }
