@@ -1,5 +1,6 @@
 // Checks in the SVG that a journey can be followed under a bridge. test/bridges.sh has the pixels.
-import ./drawings
+import ./drawings { Drawing, Sweep }
+import ./samples
 
 test "a journey shows through a bridge that covers all of its feed" {
   drawing = drawings.of_plan("""
@@ -15,4 +16,45 @@ test "a journey shows through a bridge that covers all of its feed" {
   expect faint.sweeps() == line.sweeps().filter(sweep => sweep.spans(drawing.joint(0)))
   expect drawing.bands.all(band => band.order < faint.order)
   expect drawing.lines.all(marking => marking.order < faint.order)
+}
+
+// One curve of a journey's line. `order` is its place in the file.
+data Piece { sweep: Sweep, colour: Text, is_dotted: Bool, order: Int }
+
+fn pieces(drawing: Drawing, class: Str) -> List<Piece> {
+  (drawing.all("path", class) + drawing.all("path", "{class} tight")).flat_map(path => {
+    (colour, is_dotted) = (path.get("stroke"), path.get("class") != class)
+    path.sweeps().map(sweep => Piece { sweep, colour, is_dotted, order: path.order })
+  })
+}
+
+fn Piece.looks_like(self, other: Piece) -> Bool { self == Piece { ..other, order: @order } }
+
+// Says whether pavement or a line is painted after a piece, anywhere along its length.
+fn is_painted_over(drawing: Drawing, piece: Piece) -> Bool {
+  painted = drawing.bands.map(band => (band.top, band.order))
+    + drawing.lines.map(line => (line.sweep, line.order))
+  painted.any(((sweep, order)) => {
+    order > piece.order and sweep.left < piece.sweep.right and piece.sweep.left < sweep.right
+  })
+}
+
+// This looks at the picture alone.
+test "whatever could be painted over a journey, one faint copy of its line lies on top" (
+  seed: u64,
+) {
+  all = samples.batch(seed).map(sketch => drawings.of(sketch)) + [
+    drawings.of(samples.random_corridor(seed)),
+    drawings.of(samples.cramped_sketch(seed), room: 1 + Int(seed % 8)),
+  ]
+  for drawing in all {
+    var faint = pieces(drawing, "faint")
+    expect faint.all(piece => not is_painted_over(drawing, piece))
+    for piece in pieces(drawing, "journey").filter(each => is_painted_over(drawing, each)) {
+      at = faint.find_where(each => each.looks_like(piece)) else panic("a journey is hidden")
+      _ = faint.remove(at)
+    }
+
+    expect faint.is_empty()
+  }
 }
