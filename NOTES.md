@@ -6,11 +6,11 @@
 ## Rules that must always hold
 1. My lanes are drawn in the left-to-right order that I gave them.
 2. A plan whose connections cross without a declared bridge is refused, and no plan is refused for a crossing that it doesn't have.
-3. A journey only follows connections that I listed, and never crosses a solid line, in the plan or in the picture.
+3. A journey only follows connections that I listed, and never crosses a solid line, in the plan or in the picture. Where it passes under a bridge that has one, it's drawn faintly.
 4. Without `--room`, or if it's too tight, no permitted way has fewer lane changes than the journey that's shown. A journey is only called impossible if there's no permitted way.
 5. No other sideways offsets would put fewer bends in the through lanes.
 6. Every short stretch where entering and exiting traffic must cross is highlighted, and no other is. Ramps other than those beside the weave's entrance and exit aren't tried as origins or destinations.
-7. I can follow each journey that has a way, along its own line and those that it joins, and I pass exactly its lane changes. Only its own diamonds are centred on its line.
+7. I can follow each journey that has a way, along its own line and those that it joins, under bridges too, and I pass exactly its lane changes. Only its own diamonds are centred on its line.
 8. With `--room`, a journey or movement is called too tight exactly when it has a permitted way and none with room.
 9. Any other journey that's drawn then has room, and no way with room has fewer lane changes.
 10. The report and the picture show the same way for each journey.
@@ -36,7 +36,8 @@
 - A journey with no permitted way is a finding and not a mistake. It's listed but not drawn, and the exit code is 0.
 - A usual journey's line ends where it first enters a section in the same lane as a lower-numbered one that has the same way from there. It runs into the line of the lowest such journey, at a dot in its own colour, and has no diamonds or arrowhead beyond that. The legend keeps its whole count, and adds "joins 3". The report doesn't mention joins.
 - A usual journey that's too tight may join one that has room, and the other way round. The shared line looks like the lower-numbered journey, and the other's own stretch and its legend say whether it's too tight.
-- A bridge that comes down in the same lane hides the last of a joining line, but never its dot. Journeys that join at the same place have their dots on top of each other.
+- A bridge that comes down in the same lane makes the last of a joining line faint, but never its dot. Journeys that join at the same place have their dots on top of each other.
+- A journey is as faint under several bridges as under one.
 - Journeys that a plan lists are drawn in full.
 - If more than nine journeys need tracks side by side, their lines overlap.
 - If two offsets bend as many through lanes, the one that bends fewer lanes of any kind wins, and then the one that keeps the leftmost feed straight.

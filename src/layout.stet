@@ -5,7 +5,7 @@ import unicode
 import ./alignment
 import ./continuity { Prospect }
 import ./names { among_words }
-import ./road { Connection, RampKind, Road, Side }
+import ./road { Connection, Level, RampKind, Road, Side }
 import ./routing { Leg }
 import ./study { Study }
 import ./tracks { Track }
@@ -32,6 +32,7 @@ pub type Layout {
   track_count: Int,
   pub readonly tracks: List<Track>,
   pub readonly sections: List<Span>,
+  pub readonly top_levels: List<Level>,  // The highest level at each joint.
   pub readonly bottom: Int,
 }
   claim every track in @tracks { track.index < @track_count }
@@ -60,7 +61,21 @@ pub fn Layout.new(study: Study) -> Layout {
 
   bottom = headings_height + (bottom_row - top_row + 1) * lane_width
   track_count = assigned.map(track => track.index + 1).max() else 0
-  Layout { road, offsets, top_row, tail_length, track_count, tracks: assigned, sections, bottom }
+  top_levels = road.joints.map(joint => {
+    joint.connections().map(each => each.level).max() else panic("a joint has a feed")
+  })
+
+  Layout {
+    road,
+    offsets,
+    top_row,
+    tail_length,
+    track_count,
+    tracks: assigned,
+    sections,
+    top_levels,
+    bottom,
+  }
 }
 
 // Returns the middle of a lane, or of a ramp's place, beside section `at`.

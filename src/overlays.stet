@@ -8,16 +8,27 @@ const colours: List<Text> = [
 
 fn colour(number: Int) -> Str { colours[(number - 1) % colours.size] }
 
-// Returns the parts of the journeys that are on one level, so that a bridge hides those below it.
-fn trail_lines(all: [Trail], level: Level) -> List<Html> {
+// Returns a line for each journey, along those of its pieces that are wanted.
+fn lines_along(all: [Trail], kind: Str, is_wanted: fn(Piece) -> Bool) -> List<Html> {
   var parts = List<Html>()
   for trail in all {
-    curves = trail.pieces.filter(piece => piece.level == level).map(piece => piece.curve)
+    curves = trail.pieces.filter(piece => is_wanted(piece)).map(piece => piece.curve)
     if curves.is_empty() { continue }
-    class = if trail.is_too_tight { "journey tight" } else { "journey" }
+    class: Text = if trail.is_too_tight { "{kind} tight" } else { kind }
     parts.push("<path class='{class}' stroke='{colour(trail.number)}' d='{path(curves)}'/>\n")
   }
 
+  parts
+}
+
+// Returns what goes on top of one level's pavement: the journeys that show through it, and then
+// those that are on it. A faint line goes just on a joint's top level, so that it's as faint under
+// one bridge as under several. Beside the bridges it lies on its own plain line, and can't be seen.
+fn trail_lines(all: [Trail], level: Level) -> List<Html> {
+  faint = lines_along(all, "faint", piece => piece.level < level and piece.top_level == level)
+  var parts = List<Html>()
+  if not faint.is_empty() { parts.push("<g class='under'>\n{faint}</g>\n") }
+  parts.append(lines_along(all, "journey", piece => piece.level == level))
   parts
 }
 

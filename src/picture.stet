@@ -7,7 +7,7 @@ import ./movements
 import ./pavement { Curve, Pavement, Strip }
 import ./road { Level, Ramp }
 import ./study { Study }
-import ./trails { Point, Trail }
+import ./trails { Piece, Point, Trail }
 
 const style: Html = embed "style.html"
 

@@ -23,6 +23,8 @@
   .lane { font-size: 10px; fill: #ece9e0 }
 
   .journey { stroke-width: 3; stroke-linecap: round }
+  .faint { stroke-width: 3; stroke-linecap: round }
+  .under { opacity: 0.5 }
   .mark { stroke: #23272e; stroke-width: 1.2 }
   .number { font-size: 11px; font-weight: bold }
 

@@ -5,7 +5,9 @@ import ./road { Connection, Level, Ramp, Road }
 import ./routing { Leg }
 import ./study { Study }
 
-pub data Piece { curve: Curve, level: Level = 0 }
+// `top_level` is the highest level that anything has along the piece's span.
+pub data Piece { curve: Curve, level: Level = 0, top_level: Level = 0 }
+
 pub data Point { x: Int, y: Int }
 
 // Each piece begins where the one before it ends. `changes` has the points where it crosses a
@@ -126,7 +128,8 @@ fn Trail.add_leg(edit self, page: Layout, at: Int, leg: Leg, slot: Size, offset:
 }
 
 fn Trail.add_connection(edit self, page: Layout, at: Int, connection: Connection) {
-  @pieces.push(Piece { curve: pavement.connecting(page, at, connection), level: connection.level })
+  curve = pavement.connecting(page, at, connection)
+  @pieces.push(Piece { curve, level: connection.level, top_level: page.top_levels[at] })
 }
 
 fn Trail.add_straight(edit self, left: Int, right: Int, y: Int) {
