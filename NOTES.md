@@ -6,7 +6,7 @@
 ## Rules that must always hold
 1. My lanes are drawn in the left-to-right order that I gave them.
 2. A plan whose connections cross without a declared bridge is refused, and no plan is refused for a crossing that it doesn't have.
-3. A journey only follows connections that I listed, and never crosses a solid line, in the plan or in the picture. Where it passes under a bridge that has one, it's drawn faintly.
+3. A journey only follows connections that I listed, and never crosses a solid line, in the plan or in the picture. A faint line passes under the bridge and its markings, and doesn't cross them.
 4. Without `--room`, or if it's too tight, no permitted way has fewer lane changes than the journey that's shown. A journey is only called impossible if there's no permitted way.
 5. No other sideways offsets would put fewer bends in the through lanes.
 6. Every short stretch where entering and exiting traffic must cross is highlighted, and no other is. Ramps other than those beside the weave's entrance and exit aren't tried as origins or destinations.
