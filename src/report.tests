@@ -50,6 +50,20 @@ test "the whole report" {
     """
 }
 
+const readme: Str = embed "../README.md"
+const quay: Str = embed "../examples/quay.plan"
+
+test "README.md shows its first plan, and the reports of it, as they are" {
+  parsed = plan.parse(quay)
+  expect readme.contains("```\n{quay}```")
+  expect readme.contains("```\n{write(Study(parsed, 600))}```")
+
+  (room, count) = each((200, 3), (500, 1))
+  report = write(Study(parsed, 600, room))
+  (_, some(journeys)) = report.cut_text("Journeys\n") else panic("a report has journeys")
+  expect readme.contains("```\n{journeys.lines()[..count].join("\n")}\n```")
+}
+
 const ring_road: Str = embed "../examples/ring-road.plan"
 const cloverleaf: Str = embed "../examples/cloverleaf.plan"
 
