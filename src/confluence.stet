@@ -11,9 +11,8 @@ pub data Join { host: Size, at: Size }
 
 // Returns the lane in which a route's way enters section `at`.
 pub spec fn lane_into(route: Route, at: Int) -> Int? {
-  legs = try route.legs
   step = at - route.journey.trip.first
-  if 0 <= step < legs.size { legs[step].enter } else { none }
+  if 0 <= step < route.legs.size { route.legs[step].enter } else { none }
 }
 
 // The route's own line goes on into `lane` of section `at`.
@@ -23,9 +22,8 @@ pub spec fn is_drawn_into(route: Route, at: Int, lane: Int) -> Bool {
 
 // Returns the legs of a route's way from section `at` on.
 pub spec fn rest_of(route: Route, at: Int) -> [Leg] {
-  legs = route.legs else return []
   step = at - route.journey.trip.first
-  if 0 <= step < legs.size { legs[step..] } else { [] }
+  if 0 <= step < route.legs.size { route.legs[step..] } else { [] }
 }
 
 // One line can show both routes from section `at` on, given that they enter it in one lane.
@@ -77,7 +75,8 @@ pub fn add_joins(edit routes: [Route], may_part: Bool) {
   claim every i, route in routes {
     route.journey == (old routes)[i].journey
       and route.legs == (old routes)[i].legs
-      and route.fit == (old routes)[i].fit
+      and route.outcome == (old routes)[i].outcome
+      and route.spaced_changes == (old routes)[i].spaced_changes
   }
 
   claim every i in 0..routes.size { is_carried_on(routes, i, may_part) }
@@ -119,7 +118,7 @@ fn first_join(routes: [Route], index: Int, hosts: Hosts, may_part: Bool) -> Join
   }
 
   route = routes[index]
-  for step, leg in try route.legs {
+  for step, leg in route.legs {
     at = route.journey.trip.first + step
     in_lane = hosts.get((at, leg.enter)) else continue
     for tried, host in in_lane {

@@ -224,28 +224,3 @@ fn find_ramp(road: Road, name: Str, kind: RampKind) -> Found? {
 
   none
 }
-
-pub spec fn counted(changes: Int) -> [u8] {
-  match changes {
-    0 => "no lane changes"
-    1 => "1 lane change"
-    else => decimal_with_commas(changes) + " lane changes"
-  }
-}
-
-pub spec fn too_tight(changes: Int, most: Int) -> [u8] {
-  counted(changes) + ", too tight (" + signed_decimal(most) + " m at most)"
-}
-
-// Words what a journey takes. `changes` is none if it has no permitted way, and `most_room` is none
-// unless it's too tight.
-pub fn summarize(changes: Int?, most_room: Int?) -> Text {
-  count = changes else return "no permitted way"
-  words = if count == 0 {
-    "no lane changes"
-  } else {
-    count.with_noun("lane change", "lane changes")
-  }
-
-  if most_room is some(most) { "{words}, too tight ({most} m at most)" } else { words }
-}

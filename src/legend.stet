@@ -39,14 +39,14 @@ fn legend(study: Study, top: Int) -> Legend {
   for row, route in study.routes {
     y = top + row * legend_row
     label = "{route.journey.label}: "
-    class = if route.legs is none or route.fit is :too_tight(_) { "warning" } else { "heading" }
+    outcome = route.outcome.text()
+    class = if route.outcome is :has_room(_) { "heading" } else { "warning" }
     joins = route.join.map(join => ", joins {join.host + 1}") else ""
     parts.push(badge(Point { x: left, y }, row + 1))
     parts.push(
-      "<text x='{left + 18}' y='{y + 4}'>{label}<tspan class='{class}'>{route.summary()}</tspan>{joins}</text>\n"
+      "<text x='{left + 18}' y='{y + 4}'>{label}<tspan class='{class}'>{outcome}</tspan>{joins}</text>\n"
     )
-    right =
-      max(right, left + 18 + layout.text_width(label + route.summary() + joins, layout.name_size))
+    right = max(right, left + 18 + layout.text_width(label + outcome + joins, layout.name_size))
   }
 
   Legend { parts, right, bottom: top + legend_row * (max(entries.size, study.routes.size) - 1) }

@@ -1,19 +1,17 @@
 // Tries every movement along the highway, whatever journeys the plan lists, and keeps those that
 // have no way with room.
 import ./journeys { Found, Journey }
+import ./outcomes { Outcome }
 import ./road { Metres, RampKind, Road }
 import ./routing { Leg, Trip }
 import ./spacing { some_way_has_room }
 import ./tightness
 
-// Why a trip has no way with room. `changes` are those of its best way without room, and `most` is
-// the greatest room that some way has.
-pub type Shortfall = no_way | too_tight(changes: Int, most: Int)
+pub data Movement { journey: Journey, outcome: Outcome }
 
-pub data Movement { journey: Journey, shortfall: Shortfall }
-
-pub spec fn falls_short(road: Road, trip: Trip, room: Int, shortfall: Shortfall) -> Bool {
-  not some_way_has_room(road, trip, room) and match shortfall {
+pub spec fn falls_short(road: Road, trip: Trip, room: Int, outcome: Outcome) -> Bool {
+  not some_way_has_room(road, trip, room) and match outcome {
+    :has_room(_) => false
     :no_way => routing.is_best(road, trip, none)
     :too_tight(changes, most) => tightness.is_most_room(road, trip, room, most)
       and any legs: List<Leg> {
@@ -22,9 +20,9 @@ pub spec fn falls_short(road: Road, trip: Trip, room: Int, shortfall: Shortfall)
   }
 }
 
-spec fn is_verdict(road: Road, trip: Trip, room: Int, verdict: Shortfall?) -> Bool {
-  if verdict is some(shortfall) {
-    falls_short(road, trip, room, shortfall)
+spec fn is_verdict(road: Road, trip: Trip, room: Int, verdict: Outcome?) -> Bool {
+  if verdict is some(outcome) {
+    falls_short(road, trip, room, outcome)
   } else {
     some_way_has_room(road, trip, room)
   }
@@ -32,7 +30,7 @@ spec fn is_verdict(road: Road, trip: Trip, room: Int, verdict: Shortfall?) -> Bo
 
 pub spec fn are_all_lacking(road: Road, room: Int, movements: [Movement]) -> Bool {
   every movement in movements {
-    falls_short(road, movement.journey.trip, room, movement.shortfall)
+    falls_short(road, movement.journey.trip, room, movement.outcome)
   }
 }
 
@@ -58,23 +56,16 @@ pub spec fn is_covered(
 }
 
 pub fn Movement.text(self) -> Text {
-  claim match @shortfall {
-    :no_way => result == @journey.label + ": no permitted way"
-    :too_tight(changes, most) => result == @journey.label + ": " + journeys.too_tight(changes, most)
-  }
+  claim result == @journey.label + ": " + outcomes.worded(@outcome)
 
-  summary = match @shortfall {
-    :no_way => journeys.summarize(none, none)
-    :too_tight(changes, most) => journeys.summarize(changes, most)
-  }
-
-  "{@journey.label}: {summary}"
+  "{@journey.label}: {@outcome.text()}"
 }
 
 pub fn heading(room: Metres) -> Text { "Movements without {room} m for each lane change" }
 
-// The trips have one destination and are in order along the road, so they can share their searches.
-fn shortfalls(road: Road, trips: [Trip], room: Metres) -> List<Shortfall?> {
+// Returns the outcome of each trip that lacks room, and none for the others, whose ways needn't be
+// found. The trips have one destination and are in order, so they can share their searches.
+fn shortfalls(road: Road, trips: [Trip], room: Metres) -> List<Outcome?> {
   proved require routing.share_destination(trips)
   claim result.size == trips.size
   claim every index, verdict in result { is_verdict(road, trips[index], room, verdict) }
@@ -85,8 +76,8 @@ fn shortfalls(road: Road, trips: [Trip], room: Metres) -> List<Shortfall?> {
   List.filled_by(trips.size, index => {
     if most[index] == room { return none }
     trip = trips[index]
-    legs = routing.best_way_by(road, longest, choices, trip) else return Shortfall.no_way
-    Shortfall.too_tight(legs.sum(leg => leg.changes()), most[index])
+    legs = routing.best_way_by(road, longest, choices, trip) else return Outcome.no_way
+    Outcome.too_tight(routing.count_changes(legs), most[index])
   })
 }
 
@@ -95,7 +86,7 @@ spec fn are_verdicts(
   origins: [Found],
   to: Found,
   room: Int,
-  verdicts: [Shortfall?],
+  verdicts: [Outcome?],
 ) -> Bool {
   every index, from in origins {
     if from.section <= to.section {
@@ -111,8 +102,8 @@ spec fn are_verdicts(
   }
 }
 
-// Returns a shortfall, or none, for each of the origins that come before `to`.
-fn shortfalls_to(road: Road, origins: [Found], to: Found, room: Metres) -> List<Shortfall?> {
+// Does the same for the trip to `to` from each of the origins that come before it.
+fn shortfalls_to(road: Road, origins: [Found], to: Found, room: Metres) -> List<Outcome?> {
   proved require journeys.are_in_order(origins)
   claim are_verdicts(road, origins, to, room, result)
 
@@ -143,8 +134,8 @@ pub fn without_room(road: Road, room: Metres) -> List<Movement> {
         is_covered(road, room, from, destinations[done], movements)
       }
 
-      if from.section <= to.section and all[destination][origin] is some(shortfall) {
-        movements.push(Movement { journey: journeys.between(from, to), shortfall })
+      if from.section <= to.section and all[destination][origin] is some(outcome) {
+        movements.push(Movement { journey: journeys.between(from, to), outcome })
       }
     }
   }

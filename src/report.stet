@@ -21,7 +21,7 @@ pub fn write(study: Study) -> Text {
 
   out.add("\nJourneys\n")
   for index, route in study.routes {
-    out.add("  {index + 1}. {route.journey.label}: {route.summary()}\n")
+    out.add("  {index + 1}. {route.journey.label}: {route.outcome.text()}\n")
     out.add(changes_of(study, route))
   }
 
@@ -54,10 +54,9 @@ fn describe(prospect: Prospect) -> Text {
 }
 
 fn changes_of(study: Study, route: Route) -> Text {
-  legs = route.legs else return ""
   var out = ""
-  if route.fit is :roomy(changes) {
-    for change in changes {
+  if not route.spaced_changes.is_empty() {
+    for change in route.spaced_changes {
       lanes = lanes_in(study.road.sections[change.at], change.from, change.to)
       out.add("       {lanes}, from {change.start} m to {change.end} m\n")
     }
@@ -65,7 +64,7 @@ fn changes_of(study: Study, route: Route) -> Text {
     return out
   }
 
-  for step, leg in legs {
+  for step, leg in route.legs {
     if leg.changes() == 0 { continue }
     section = study.road.sections[route.journey.trip.first + step]
     out.add("       {lanes_in(section, leg.enter, leg.leave)}\n")

@@ -69,7 +69,7 @@ const cloverleaf: Str = embed "../examples/cloverleaf.plan"
 
 fn findings(text: Str) -> List<Text> {
   study = Study(plan.parse(text), 600)
-  study.routes.map(route => route.summary()) + study.weaves.map(weave => weave.summary())
+  study.routes.map(route => route.outcome.text()) + study.weaves.map(weave => weave.summary())
 }
 
 test "the examples" {

@@ -30,6 +30,12 @@ pub fn Leg.changes(self) -> Int {
   (@enter - @leave).abs()
 }
 
+pub fn count_changes(legs: [Leg]) -> Int {
+  claim result == total_changes(legs)
+
+  legs.sum(leg => leg.changes())
+}
+
 // The best lane to head for next, and how many lane changes the rest of the trip then takes.
 pub data Choice { lane: Int, changes: Int }
 

@@ -4,6 +4,7 @@ import ./confluence { Join }
 import ./continuity { Prospect }
 import ./journeys { Journey }
 import ./movements { Movement }
+import ./outcomes { Outcome }
 import ./plan { Plan }
 import ./road { Metres, Ramp, RampKind, Road, StraightFeeds, are_starts }
 import ./routing { Leg }
@@ -28,43 +29,55 @@ pub data Study {
   warned_ramps: Set<(RampKind, Text)>,
 }
 
-// Whether a journey's lane changes have room. It's unmeasured if no room was asked for, or if
-// there's no permitted way. `most` is the greatest room that some way has.
-pub type Fit = unmeasured | roomy(changes: List<LaneChange>) | too_tight(most: Int)
-
-// `legs` is none if the journey has no permitted way. They make the whole trip, even if it has a
-// `join`.
-pub data Route { journey: Journey, legs: List<Leg>?, fit: Fit = :unmeasured, join: Join? = none }
+pub data Route {
+  journey: Journey,
+  outcome: Outcome,
+  // The whole of its way, even if it has a `join`. There are none if it has no way.
+  legs: List<Leg> = [],
+  // Where each lane change lies, if room was asked for and the way has it.
+  spaced_changes: List<LaneChange> = [],
+  join: Join? = none,
+}
 
 // A route has the best way with room if there's one. Otherwise it has the best way of all, and is
 // too tight if that exists.
 pub spec fn is_best_route(road: Road, room: Metres?, route: Route) -> Bool {
   trip = route.journey.trip
-  length = room else return route.fit is :unmeasured and routing.is_best(road, trip, route.legs)
-  match route.fit {
-    :roomy(_) => route.legs is some(legs) and spacing.is_best_with_room(road, trip, length, legs)
-    :too_tight(most) => route.legs is not none
+  match route.outcome {
+    :has_room(changes) => changes == routing.total_changes(route.legs) and match room {
+      some(length) => spacing.is_best_with_room(road, trip, length, route.legs)
+      none => routing.is_best(road, trip, route.legs)
+    }
+    :too_tight(changes, most) => changes == routing.total_changes(route.legs)
       and routing.is_best(road, trip, route.legs)
+      and room is some(length)
       and not spacing.some_way_has_room(road, trip, length)
       and tightness.is_most_room(road, trip, length, most)
-    :unmeasured => route.legs is none and routing.is_best(road, trip, none)
+    :no_way => route.legs.is_empty() and routing.is_best(road, trip, none)
   }
 }
 
 pub spec fn has_spaced_changes(starts: [Int], room: Metres?, route: Route) -> Bool {
-  :roomy(changes) = route.fit else return true
   trip = route.journey.trip
-  room is some(length)
-    and route.legs is some(legs)
-    and changes.size == routing.total_changes(legs)
-    and trip.last + 1 < starts.size
-    and spacing.are_spaced(changes, starts, length, starts[trip.first], starts[trip.last + 1])
+  changes = route.spaced_changes
+  if room is some(length) and route.outcome is :has_room(_) {
+    changes.size == routing.total_changes(route.legs)
+      and trip.last + 1 < starts.size
+      and spacing.are_spaced(changes, starts, length, starts[trip.first], starts[trip.last + 1])
+  } else {
+    changes.is_empty()
+  }
 }
 
-// That a way with room keeps straight on is only tested.
-pub spec fn is_straight_route(road: Road, straight: StraightFeeds, route: Route) -> Bool {
-  if route.fit is not :roomy(_) and route.legs is some(legs) {
-    routing.keeps_straight(road, route.journey.trip, straight, legs)
+// That a way keeps straight on when it has the room that was asked for is only tested.
+pub spec fn is_straight_route(
+  road: Road,
+  straight: StraightFeeds,
+  room: Metres?,
+  route: Route,
+) -> Bool {
+  if room is none or route.outcome is :too_tight(_, _) {
+    routing.keeps_straight(road, route.journey.trip, straight, route.legs)
   }
 }
 
@@ -78,20 +91,26 @@ fn find_route(
   proved require are_starts(road, starts)
   claim result.journey == journey and result.join is none and is_best_route(road, room, result)
   claim has_spaced_changes(starts, room, result)
-  claim is_straight_route(road, straight, result)
+  claim is_straight_route(road, straight, room, result)
 
   trip = journey.trip
-  length = room else return Route { journey, legs: routing.best_way(road, trip, straight) }
-  if spaced_routing.best_way(road, trip, length, straight) is some(way) {
+  if room is some(length) and spaced_routing.best_way(road, trip, length, straight) is some(way) {
     return Route {
       journey,
+      outcome: :has_room(routing.count_changes(way.legs)),
       legs: way.legs,
-      fit: :roomy(way.lane_changes(starts, trip.first, length)),
+      spaced_changes: way.lane_changes(starts, trip.first, length),
     }
   }
 
-  legs = routing.best_way(road, trip, straight) else return Route { journey, legs: none }
-  Route { journey, legs, fit: :too_tight(tightness.most_room(road, [trip], length)[0]) }
+  legs = routing.best_way(road, trip, straight) else return Route { journey, outcome: :no_way }
+  changes = routing.count_changes(legs)
+  outcome: Outcome = match room {
+    some(length) => :too_tight(changes, tightness.most_room(road, [trip], length)[0])
+    none => :has_room(changes)
+  }
+
+  Route { journey, outcome, legs }
 }
 
 // `short` is the greatest length of a weave that counts as short, and `room` is the length of one
@@ -136,7 +155,7 @@ pub fn Study.new(plan: Plan, short: Metres, room: Metres? = none) -> Study {
 
   // At a fork, journeys keep to the feeds that those offsets make straight.
   claim every route in result.routes {
-    is_straight_route(plan.road, alignment.straight_feeds(plan.road, result.offsets), route)
+    is_straight_route(plan.road, alignment.straight_feeds(plan.road, result.offsets), room, route)
   }
 
   road = plan.road
@@ -167,27 +186,12 @@ pub fn Study.warns_of(self, ramp: Ramp) -> Bool { @warned_ramps.has((ramp.kind, 
 
 // Returns the legs that the route's own line shows.
 pub fn Route.drawn_legs(self) -> [Leg] {
-  legs = @legs else return []
-  if @join is some(join) { legs[..join.at - @journey.trip.first] } else { legs }
+  if @join is some(join) { @legs[..join.at - @journey.trip.first] } else { @legs }
 }
 
 // Returns the legs of its way from section `at` on, which the way has to pass through.
 pub fn Route.legs_from(self, at: Int) -> [Leg] {
   claim result == confluence.rest_of(self, at)
 
-  legs = @legs else return []
-  legs[at - @journey.trip.first..]
-}
-
-pub fn Route.summary(self) -> Text {
-  claim match @legs {
-    none => result == "no permitted way"
-    some(legs) => match @fit {
-      :too_tight(most) => result == journeys.too_tight(routing.total_changes(legs), most)
-      else => result == journeys.counted(routing.total_changes(legs))
-    }
-  }
-
-  most: Int? = if @fit is :too_tight(metres) { metres } else { none }
-  journeys.summarize(@legs.map(legs => legs.sum(leg => leg.changes())), most)
+  @legs[at - @journey.trip.first..]
 }

@@ -27,8 +27,8 @@ pub fn assign(routes: [Route]) -> List<Track> {
     for lane in used { _ = users.get_or_insert(lane, Set()).add(index) }
 
     var queue: Size = 0
-    if route.legs is some(legs) {
-      edit waiting = queues.get_or_insert((route.journey.trip.first, legs[0].enter), 0)
+    if route.legs.first() is some(leg) {
+      edit waiting = queues.get_or_insert((route.journey.trip.first, leg.enter), 0)
       queue = waiting
       waiting += 1
     }

@@ -32,12 +32,13 @@ pub fn Trail.end(self) -> Point {
 // Returns the trail of the study's route `index`, or none if it has no permitted way.
 pub fn trace_route(study: Study, page: Layout, index: Int) -> Trail? {
   route = study.routes[index]
-  legs = try route.legs
+  if route.outcome is :no_way { return none }
+  legs = route.legs
   journey = route.journey
   var trail = Trail {
     number: index + 1,
     joins: route.join is not none,
-    is_too_tight: route.fit is :too_tight(_),
+    is_too_tight: route.outcome is :too_tight(_, _),
   }
 
   offset = page.track_offset(index)

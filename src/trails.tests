@@ -33,11 +33,11 @@ test "a trail is unbroken, crosses no solid line, and marks each of its changes"
     solid = pavement.pave(study, page).markings.filter(marking => marking.is_solid)
     for index, route in study.routes {
       trail = trace_route(study, page, index) else {
-        expect route.legs is none
+        expect route.outcome is :no_way
         continue
       }
 
-      expect route.legs.map(legs => legs.sum(leg => leg.changes())) == trail.changes.size
+      expect route.legs.sum(leg => leg.changes()) == trail.changes.size
       var reached = trail.start()
       for piece in trail.pieces {
         expect reached == Point { x: piece.curve.span.left, y: piece.curve.start_y }
