@@ -1,10 +1,11 @@
 // Tries every movement along the highway, whatever journeys the plan lists, and keeps those that
 // have no way with room.
-import ./journeys { Found, Journey }
+import ./journeys { Journey }
 import ./outcomes { Outcome }
 import ./road { Metres, RampKind, Road }
 import ./routing { Leg, Trip }
 import ./spacing { some_way_has_room }
+import ./termini { Found }
 import ./tightness
 
 pub data Movement { journey: Journey, outcome: Outcome }
@@ -63,6 +64,40 @@ pub fn Movement.text(self) -> Text {
 
 pub fn heading(room: Metres) -> Text { "Movements without {room} m for each lane change" }
 
+spec fn are_in_order(ends: [Found]) -> Bool {
+  every later in 0..ends.size {
+    every earlier in 0..later { ends[earlier].section <= ends[later].section }
+  }
+}
+
+// Lists the start of the highway, and then each entrance.
+pub fn origins_on(road: Road) -> List<Found> {
+  claim are_in_order(result)
+
+  [termini.highway_end(road, :entrance)] + ramp_ends(road, :entrance)
+}
+
+// Lists each exit, and then the end of the highway.
+pub fn destinations_on(road: Road) -> List<Found> {
+  ramp_ends(road, :exit) + [termini.highway_end(road, :exit)]
+}
+
+fn ramp_ends(road: Road, kind: RampKind) -> List<Found> {
+  claim are_in_order(result)
+
+  var ends = List<Found>()
+  for at, joint in road.joints {
+    spec section = if kind is :entrance { at + 1 } else { at }
+    for ramp in joint.ramps {
+      invariant are_in_order(ends) and every end in ends { end.section <= section }
+
+      if ramp.kind == kind { ends.push(termini.ramp_end(at, ramp)) }
+    }
+  }
+
+  ends
+}
+
 // Returns the outcome of each trip that lacks room, and none for the others, whose ways needn't be
 // found. The trips have one destination and are in order, so they can share their searches.
 fn shortfalls(road: Road, trips: [Trip], room: Metres) -> List<Outcome?> {
@@ -104,7 +139,7 @@ spec fn are_verdicts(
 
 // Does the same for the trip to `to` from each of the origins that come before it.
 fn shortfalls_to(road: Road, origins: [Found], to: Found, room: Metres) -> List<Outcome?> {
-  proved require journeys.are_in_order(origins)
+  proved require are_in_order(origins)
   claim are_verdicts(road, origins, to, room, result)
 
   count = origins.find_where(from => from.section > to.section) else origins.size
@@ -114,12 +149,12 @@ fn shortfalls_to(road: Road, origins: [Found], to: Found, room: Metres) -> List<
 // Returns the movements in the order of their origins, and then of their destinations.
 pub fn without_room(road: Road, room: Metres) -> List<Movement> {
   claim are_all_lacking(road, room, result)
-  claim every from in journeys.origins(road) {
-    every to in journeys.destinations(road) { is_covered(road, room, from, to, result) }
+  claim every from in origins_on(road) {
+    every to in destinations_on(road) { is_covered(road, room, from, to, result) }
   }
 
-  origins = journeys.origins(road)
-  destinations = journeys.destinations(road)
+  origins = origins_on(road)
+  destinations = destinations_on(road)
   all = destinations.map(to => shortfalls_to(road, origins, to, room))
   var movements = List<Movement>()
   for origin, from in origins {

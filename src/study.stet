@@ -140,8 +140,8 @@ pub fn Study.new(plan: Plan, short: Metres, room: Metres? = none) -> Study {
   // The movements are just those that have no way with room.
   claim if room is some(length) {
     movements.are_all_lacking(plan.road, length, result.lacking_room)
-      and every from in journeys.origins(plan.road) {
-        every to in journeys.destinations(plan.road) {
+      and every from in movements.origins_on(plan.road) {
+        every to in movements.destinations_on(plan.road) {
           movements.is_covered(plan.road, length, from, to, result.lacking_room)
         }
       }
