@@ -96,7 +96,8 @@ fn Bracket.right(self) -> Int { max(@span.right, @label_span().right) }
 fn weave_brackets(study: Study, page: Layout) -> List<Bracket> {
   var brackets = List<Bracket>(), row_ends = List<Int>()
   for weave in study.weaves {
-    span = Span { left: page.sections[weave.first].left, right: page.sections[weave.last].right }
+    Stretch { first, last } = weave.stretch
+    span = Span { left: page.sections[first].left, right: page.sections[last].right }
     var bracket = Bracket { span, label: weave.summary(), row: 0 }
     left = bracket.left()
     bracket.row = row_ends.find_where(end => end + 12 < left) else row_ends.size

@@ -8,6 +8,7 @@ import ./pavement { Curve, Pavement, Strip }
 import ./road { Level, Ramp }
 import ./study { Study }
 import ./trails { Piece, Point, Trail }
+import ./weaving { Stretch }
 
 const style: Html = embed "style.html"
 

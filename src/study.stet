@@ -167,6 +167,7 @@ pub fn Study.new(plan: Plan, short: Metres, room: Metres? = none) -> Study {
   if plan.has_usual_journeys { confluence.add_joins(edit routes, room is not none) }
   lacking_room = room.map(length => movements.without_room(road, length)) else []
   warned_ramps = movements.named_ramps(lacking_room)
+  weaves = weaving.find_weaves(road, starts, prospects, short)
   Study {
     title: plan.title,
     road,
@@ -175,7 +176,7 @@ pub fn Study.new(plan: Plan, short: Metres, room: Metres? = none) -> Study {
     offsets,
     routes,
     short,
-    weaves: weaving.find_weaves(road, short),
+    weaves,
     room,
     lacking_room,
     warned_ramps,

@@ -11,13 +11,15 @@
 //
 // The two meet in a section if they can drive through it with only dashed lines between them. Their
 // weave runs from the first such section to the last, however far away the ramps are.
-import ./continuity
+import ./continuity { Prospect }
 import ./names { among_words }
-import ./road { Joint, Metres, Ramp, Road, Section }
+import ./road { Joint, Metres, Ramp, Road }
 import ./routing
 
-// Covers the sections from `first` to `last`.
-pub data Weave { entrance: Ramp, exit: Ramp, first: Size, last: Size, length: Int }
+// The sections from `first` to `last`.
+pub data Stretch { first: Size, last: Size }
+
+pub data Weave { entrance: Ramp, exit: Ramp, stretch: Stretch, length: Int }
 
 pub fn Weave.kind(self) -> Str {
   if @entrance.side == @exit.side { "weave" } else { "two-sided weave" }
@@ -27,18 +29,23 @@ pub fn Weave.summary(self) -> Text {
   "{among_words(@entrance.name)} → {among_words(@exit.name)}: {@length} m {@kind()}"
 }
 
-// The sections from `first` to `last`.
-data Stretch { first: Size, last: Size }
+// Where two drivers can have met so far. A stretch only ever grows, so once it's too long for a
+// weave, its ends no longer matter.
+type Meeting = not_yet | over(Stretch) | too_long
 
-// Returns the least stretch that covers both.
-fn covering(one: Stretch?, other: Stretch?) -> Stretch? {
-  a = one else return other
-  b = other else return one
-  Stretch { first: min(a.first, b.first), last: max(a.last, b.last) }
+// Returns the least meeting that covers both.
+fn covering(one: Meeting, other: Meeting) -> Meeting {
+  match (one, other) {
+    (:not_yet, _) => other
+    (_, :not_yet) => one
+    (:over(a), :over(b)) =>
+      :over(Stretch { first: min(a.first, b.first), last: max(a.last, b.last) })
+    (:too_long, _) | (_, :too_long) => :too_long
+  }
 }
 
 // Says which stretches of a road are short. `starts` has the distance to each section.
-data Ruler { starts: List<Int>, longest: Metres }
+data Ruler { starts: [Int], longest: Metres }
 
 fn Ruler.length(self, stretch: Stretch) -> Int {
   @starts[stretch.last + 1] - @starts[stretch.first]
@@ -46,9 +53,38 @@ fn Ruler.length(self, stretch: Stretch) -> Int {
 
 fn Ruler.is_short(self, stretch: Stretch) -> Bool { @length(stretch) <= @longest }
 
-// A stretch only ever grows, so all that are too long can stand as one, which is the whole road.
-fn Ruler.rounded(self, stretch: Stretch) -> Stretch {
-  if @is_short(stretch) { stretch } else { Stretch { first: 0, last: @starts.size - 2 } }
+// Traffic that comes into a section, or leaves it, by any of these lanes.
+data Stream { lanes: List<Int> }
+
+fn stream_of(ramp: Ramp) -> Stream { Stream { lanes: ramp.highway_lanes() } }
+
+// Returns the traffic of each other entrance at the joint, or of each other exit.
+fn other_ramps(joint: Joint, ramp: Ramp) -> List<Stream> {
+  others = joint.ramps.filter(other => other.kind == ramp.kind and other != ramp)
+  others.map(other => stream_of(other))
+}
+
+// The highway's own traffic at a joint, as it leaves the section before and comes into the one
+// after. Each has a stream for all of that traffic, and a second if fewer lanes serve those who are
+// bound for the last section, or who came from the first.
+data Highway { staying: List<Stream>, arriving: List<Stream> }
+
+// Returns the highway's traffic at each joint.
+fn highway_traffic(road: Road, prospects: [List<Prospect>]) -> List<Highway> {
+  reached = continuity.reached_from_start(road)
+  List.filled_by(road.joints.size, at => {
+    feeds = road.joints[at].feeds
+    to_end = feeds.filter(feed => prospects[at + 1][feed.to].changes is not none)
+    from_start = feeds.filter(feed => reached[at][feed.from])
+    var highway = Highway {
+      staying: [Stream { lanes: feeds.map(feed => feed.from) }],
+      arriving: [Stream { lanes: feeds.map(feed => feed.to) }],
+    }
+
+    _ = highway.staying.push_unique(Stream { lanes: to_end.map(feed => feed.from) })
+    _ = highway.arriving.push_unique(Stream { lanes: from_start.map(feed => feed.to) })
+    highway
+  })
 }
 
 // Where the two drivers can be in section `at`. A driver can use any lane of a group of lanes with
@@ -57,9 +93,9 @@ type Drivers {
   at: Size,
   // Has the leftmost lane of each lane's group.
   groups: List<Int>,
-  // The groups that the entering driver and the other can be in, and the stretch over which they
-  // can have met on their ways there.
-  met: Map<(Int, Int), Stretch?> = Map(),
+  // The groups that the entering driver and the other can be in, and where they can have met on
+  // their ways there.
+  met: Map<(Int, Int), Meeting> = Map(),
   // The groups that they can be in while apart, and whether the entering driver is on the left.
   apart: Set<(Int, Int, Bool)> = Set(),
 }
@@ -73,162 +109,164 @@ fn Drivers.can_be_apart(self, entering: Int, other: Int) -> Bool {
   entering != other and @apart.has((@groups[entering], @groups[other], entering < other))
 }
 
-// Lets them come into the section by these lanes, having met over the stretch `before`.
-fn Drivers.allow(edit self, entering: Int, other: Int, before: Stretch?, are_apart: Bool) {
+// Lets them come into the section by these lanes, after the meeting `before`.
+fn Drivers.allow(edit self, entering: Int, other: Int, before: Meeting, are_apart: Bool) {
   groups = (@groups[entering], @groups[other])
   if are_apart and entering != other { _ = @apart.add((groups.0, groups.1, entering < other)) }
-  edit met = @met.get_or_insert(groups, none)
+  edit met = @met.get_or_insert(groups, :not_yet)
   met = covering(met, before)
-  if groups.0 == groups.1 { met = covering(met, Stretch { first: @at, last: @at }) }
+  if groups.0 == groups.1 {
+    met = covering(met, :over(Stretch { first: @at, last: @at }))
+  }
 }
 
-// Each driver comes into section `at` by one of the lanes given for them.
-fn Drivers.arriving(road: Road, at: Size, for_entering: [Int], for_other: [Int]) -> Drivers {
+// Each driver comes into section `at` with their own stream.
+fn Drivers.arriving(road: Road, at: Size, entering: Stream, other: Stream) -> Drivers {
   var drivers = Drivers(road, at)
-  for lane in for_entering {
-    for other in for_other { drivers.allow(lane, other, none, true) }
+  for lane in entering.lanes {
+    for beside in other.lanes { drivers.allow(lane, beside, :not_yet, true) }
   }
 
   drivers
 }
 
-fn Drivers.after_joint(self, road: Road, ruler: Ruler) -> Drivers {
+// Takes them into the next section.
+fn Drivers.drive_on(edit self, road: Road, ruler: Ruler) {
+  for _, edit met in @met {
+    if met is :over(stretch) and not ruler.is_short(stretch) { met = :too_long }
+  }
+
   var next = Drivers(road, @at + 1)
   feeds = road.joints[@at].feeds
   for feed in feeds {
     for beside in feeds {
       met = @met.get((@groups[feed.from], @groups[beside.from])) else continue
-      before = met.map(stretch => ruler.rounded(stretch))
-      next.allow(feed.to, beside.to, before, @can_be_apart(feed.from, beside.from))
+      next.allow(feed.to, beside.to, met, @can_be_apart(feed.from, beside.from))
     }
   }
 
-  next
+  self = next
 }
 
-// Each driver has to leave the section by one of the lanes given for them. If they must then cross,
-// this returns the stretch over which they meet.
-fn Drivers.crossing(self, for_entering: [Int], for_other: [Int]) -> Stretch? {
-  var whole: Stretch? = none
-  for lane in for_entering {
-    for other in for_other {
-      if @can_be_apart(lane, other) { return none }
-      met = @met.get((@groups[lane], @groups[other])) else continue
+// Each driver has to leave the section with their own stream. If they must then cross, this returns
+// the stretch over which they meet, unless that's already known to be too long.
+fn Drivers.crossing(self, entering: Stream, other: Stream) -> Stretch? {
+  var whole = Meeting.not_yet
+  for lane in entering.lanes {
+    for beside in other.lanes {
+      if @can_be_apart(lane, beside) { return none }
+      met = @met.get((@groups[lane], @groups[beside])) else continue
       whole = covering(whole, met)
     }
   }
 
-  whole
+  if whole is :over(stretch) { stretch } else { none }
 }
 
-// The lanes by which the highway's own traffic leaves the section before a joint, and enters the
-// one after it. Each has a list for all of that traffic, and a second if fewer lanes serve those
-// who are bound for the last section, or who came from the first.
-data Highway { staying: List<List<Int>>, arriving: List<List<Int>> }
+// All that two drivers' weaves depend on, from the section that they're in, in a form that can be
+// a map's key.
+data Outlook { met: List<((Int, Int), Meeting)>, apart: List<(Int, Int, Bool)> }
 
-// Returns the highway's traffic at each joint.
-fn highway_traffic(road: Road) -> List<Highway> {
-  prospects = continuity.survey(road)
-  reached = continuity.reached_from_start(road)
-  List.filled_by(road.joints.size, at => {
-    feeds = road.joints[at].feeds
-    to_end = feeds.filter(feed => prospects[at + 1][feed.to].changes is not none)
-    from_start = feeds.filter(feed => reached[at][feed.from])
-    var highway = Highway {
-      staying: [feeds.map(feed => feed.from)],
-      arriving: [feeds.map(feed => feed.to)],
-    }
-
-    _ = highway.staying.push_unique(to_end.map(feed => feed.from))
-    _ = highway.arriving.push_unique(from_start.map(feed => feed.to))
-    highway
-  })
+fn Drivers.outlook(self) -> Outlook {
+  Outlook { met: @met.map((groups, meeting) => (groups, meeting)), apart: @apart.keys() }
 }
 
-// Returns the lanes of each other entrance at the joint, or of each other exit.
-fn other_ramps(joint: Joint, ramp: Ramp) -> List<List<Int>> {
-  others = joint.ramps.filter(other => other.kind == ramp.kind and other != ramp)
-  others.map(other => other.highway_lanes())
+// An entrance that has been passed, and its weaves so far.
+data Entrance { ramp: Ramp, weaves: List<Weave> = [] }
+
+// The traffic from some entrances, which fares alike from here on.
+type Party {
+  // These are positions in the list of entrances that have been passed.
+  entrances: List<Size>,
+  // The entering driver, paired with one from each of the highway's streams.
+  with_highway: List<Drivers>,
+  // The entering driver, paired with one from each other entrance at the same joint.
+  with_ramps: List<Drivers>,
 }
 
-// The traffic from some entrances, which fares alike from here on. `pairs` has the entering driver
-// with one from each other origin, and in the first `along_highway` of them that's the highway.
-type Party { entrances: List<Size>, pairs: List<Drivers>, along_highway: Size }
+// Starts to follow the traffic from an entrance of joint `at`, which has this position among them.
+fn Party.new(road: Road, at: Size, highway: Highway, ramp: Ramp, position: Size) -> Party {
+  entering = stream_of(ramp)
+  others = other_ramps(road.joints[at], ramp)
+  Party {
+    entrances: [position],
+    with_highway: highway.arriving.map(other => Drivers.arriving(road, at + 1, entering, other)),
+    with_ramps: others.map(other => Drivers.arriving(road, at + 1, entering, other)),
+  }
+}
 
 // Returns the stretch of each combination that must cross at an exit.
-fn Party.crossings(self, exit: Ramp, joint: Joint, staying: [List<Int>]) -> List<Stretch> {
-  leaving = exit.highway_lanes()
-  onward = staying + other_ramps(joint, exit)
+fn Party.crossings(self, joint: Joint, highway: Highway, exit: Ramp) -> List<Stretch> {
+  leaving = stream_of(exit)
+  var stretches = List<Stretch>()
 
-  // Either the other driver takes the exit, or the entering one does, across the through traffic.
-  @pairs.flat_map(drivers => onward.filter_map(lanes => drivers.crossing(lanes, leaving)))
-    + @pairs[..@along_highway].flat_map(
-      drivers => staying.filter_map(lanes => drivers.crossing(leaving, lanes))
-    )
-}
-
-// All that a party's weaves depend on, from the section that it's in.
-data Outlook {
-  along_highway: Size,
-  met: List<List<((Int, Int), Stretch?)>>,
-  apart: List<List<(Int, Int, Bool)>>,
-}
-
-fn Party.outlook(self) -> Outlook {
-  Outlook {
-    along_highway: @along_highway,
-    met: @pairs.map(drivers => drivers.met.map((groups, stretch) => (groups, stretch))),
-    apart: @pairs.map(drivers => drivers.apart.keys()),
-  }
-}
-
-// Takes the parties into the next section. Those with the same outlook become one, or else the time
-// would grow with the road's length times its entrances.
-fn after_joint(take parties: List<Party>, road: Road, ruler: Ruler) -> List<Party> {
-  var next = List<Party>(), known = Map<Outlook, Size>()
-  for edit party in parties {
-    party.pairs = party.pairs.map(drivers => drivers.after_joint(road, ruler))
+  // The other driver takes the exit, and the entering one goes anywhere else.
+  for onward in highway.staying + other_ramps(joint, exit) {
+    stretches.append(@with_highway.filter_map(drivers => drivers.crossing(onward, leaving)))
+    stretches.append(@with_ramps.filter_map(drivers => drivers.crossing(onward, leaving)))
   }
 
+  // The entering driver takes the exit, across the through traffic.
+  for staying in highway.staying {
+    stretches.append(@with_highway.filter_map(drivers => drivers.crossing(leaving, staying)))
+  }
+
+  stretches
+}
+
+// Makes one party of those with the same outlooks. Without this, the time would grow with the
+// road's length times its entrances.
+fn merged(take parties: List<Party>) -> List<Party> {
+  var kept = List<Party>(), known = Map<(List<Outlook>, List<Outlook>), Size>()
   for party in take parties {
-    index = known.get_or_insert(party.outlook(), next.size)
-    if index < next.size { next[index].entrances.extend(party.entrances) } else { next.push(party) }
+    outlooks = (
+      party.with_highway.map(drivers => drivers.outlook()),
+      party.with_ramps.map(drivers => drivers.outlook()),
+    )
+    index = known.get_or_insert(outlooks, kept.size)
+    if index < kept.size { kept[index].entrances.extend(party.entrances) } else { kept.push(party) }
   }
 
-  next
+  kept
 }
 
-// Returns the weaves that are no longer than `longest`, in the order of their entrances.
-pub fn find_weaves(road: Road, longest: Metres) -> List<Weave> {
-  highway = highway_traffic(road)
-  ruler = Ruler { starts: road.starts(), longest }
-  var entrances = List<Ramp>(), weaves = List<List<Weave>>(), parties = List<Party>()
-  for at, joint in road.joints {
+// Returns the weaves that are no longer than `longest`, in the order of their entrances. `starts`
+// and `prospects` are the road's own.
+pub fn find_weaves(
+  road: Road,
+  starts: [Int],
+  prospects: [List<Prospect>],
+  longest: Metres,
+) -> List<Weave> {
+  ruler = Ruler { starts, longest }
+  var passed = List<Entrance>(), parties = List<Party>()
+  for at, highway in highway_traffic(road, prospects) {
+    joint = road.joints[at]
     for exit in joint.ramps.filter(ramp => ramp.kind is :exit) {
       for party in parties {
-        stretches = party.crossings(exit, joint, highway[at].staying)
-        shortest = stretches.min_by(each => (ruler.length(each), each.first)) else continue
-        if not ruler.is_short(shortest) { continue }
-        Stretch { first, last } = shortest
-        length = ruler.length(shortest)
-        for index in party.entrances {
-          weaves[index].push(Weave { entrance: entrances[index], exit, first, last, length })
+        stretches = party.crossings(joint, highway, exit)
+        stretch = stretches.min_by(each => (ruler.length(each), each.first)) else continue
+        if not ruler.is_short(stretch) { continue }
+        length = ruler.length(stretch)
+        for position in party.entrances {
+          edit entrance = passed[position]
+          entrance.weaves.push(Weave { entrance: entrance.ramp, exit, stretch, length })
         }
       }
     }
 
-    parties = after_joint(parties, road, ruler)
-    for entrance in joint.ramps.filter(ramp => ramp.kind is :entrance) {
-      arriving = highway[at].arriving
-      pairs = (arriving + other_ramps(joint, entrance)).map(lanes => {
-        Drivers.arriving(road, at + 1, entrance.highway_lanes(), lanes)
-      })
+    for edit party in parties {
+      for edit drivers in party.with_highway { drivers.drive_on(road, ruler) }
+      for edit drivers in party.with_ramps { drivers.drive_on(road, ruler) }
+    }
 
-      parties.push(Party { entrances: [entrances.size], pairs, along_highway: arriving.size })
-      entrances.push(entrance)
-      weaves.push([])
+    parties = merged(parties)
+
+    for ramp in joint.ramps.filter(each => each.kind is :entrance) {
+      parties.push(Party(road, at, highway, ramp, passed.size))
+      passed.push(Entrance { ramp })
     }
   }
 
-  weaves.flat_map(each => each)
+  passed.flat_map(entrance => entrance.weaves)
 }

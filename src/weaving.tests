@@ -4,6 +4,10 @@ import ./routing { Leg }
 import ./samples
 import ./sketches { End, Errand, Sketch }
 
+fn weaves_on(road: Road, longest: Metres) -> List<Weave> {
+  find_weaves(road, road.starts(), continuity.survey(road), longest)
+}
+
 // Puts a section of 400 m, with these lanes and connections, between two with lanes a and b.
 fn kinds(entering: Str, lanes: Str, leaving: Str, longest: Metres = 600) -> List<Text> {
   road = plan.parse("""
@@ -15,7 +19,7 @@ fn kinds(entering: Str, lanes: Str, leaving: Str, longest: Metres = 600) -> List
     {leaving}
     section "C" 900m a : b
     """).road
-  find_weaves(road, longest).map(weave => "{weave.kind()}")
+  weaves_on(road, longest).map(weave => "{weave.kind()}")
 }
 
 const enters = `entrance right "In" to c`
@@ -44,7 +48,7 @@ test "cutting across to an exit on the other side is a weave" {
 }
 
 fn summaries(text: Str) -> List<Text> {
-  find_weaves(plan.parse(text).road, 600).map(weave => weave.summary())
+  weaves_on(plan.parse(text).road, 600).map(weave => weave.summary())
 }
 
 test "traffic from two entrances can weave where the highway's own can't get at it" {
@@ -152,8 +156,10 @@ fn interchanges(seed: u64) -> List<Road> {
 }
 
 fn expect_plain_weaves(road: Road, longest: Metres) {
-  found =
-    find_weaves(road, longest).map(weave => (Int(weave.first), Int(weave.last), weave.summary()))
+  found = weaves_on(road, longest).map(weave => {
+    (Int(weave.stretch.first), Int(weave.stretch.last), weave.summary())
+  })
+
   expect found == models.weaves(road, longest).map(weave => (weave.first, weave.last, weave.label))
 }
 
@@ -172,11 +178,11 @@ test "between solid lines, a weave is the shortest stretch over which two stream
 test "a weave lies between its ramps, so it's never lost if they're close enough" (seed: u64) {
   road = plan.parse(samples.random_corridor(seed).text()).road
   starts = road.starts()
-  for weave in find_weaves(road, 10_000) {
+  for weave in weaves_on(road, 10_000) {
     first = joint_of(road, weave.entrance) + 1
     last = joint_of(road, weave.exit)
-    expect first <= weave.first <= weave.last <= last
-    expect find_weaves(road, starts[last + 1] - starts[first]).has(weave)
+    expect first <= weave.stretch.first <= weave.stretch.last <= last
+    expect weaves_on(road, starts[last + 1] - starts[first]).has(weave)
   }
 }
 
@@ -187,21 +193,21 @@ fn joint_of(road: Road, ramp: Ramp) -> Int {
 test "with only dashed lines, every weave runs from its entrance to its exit" (seed: u64) {
   for sketch in samples.batch(seed) {
     road = plan.parse(sketch.text().replace("||", ":").replace("|", ":")).road
-    weaves = find_weaves(road, 600)
+    weaves = weaves_on(road, 600)
     expect weaves.map(weave => weave.summary())
       == models.weaves(road, 10_000)
         .filter(each => each.between_ramps <= 600)
         .map(each => each.label)
     for weave in weaves {
-      expect weave.first == joint_of(road, weave.entrance) + 1
-      expect weave.last == joint_of(road, weave.exit)
+      expect weave.stretch.first == joint_of(road, weave.entrance) + 1
+      expect weave.stretch.last == joint_of(road, weave.exit)
     }
   }
 }
 
 test "two joints' ramps have a weave exactly if some two streams can't keep apart" (seed: u64) {
   for road in random_roads(seed) {
-    weaves = find_weaves(road, 10_000)
+    weaves = weaves_on(road, 10_000)
     for first in 1..road.joints.size {
       for last in first..road.joints.size {
         (before, after) = (road.joints[first - 1].ramps, road.joints[last].ramps)
@@ -229,7 +235,7 @@ test "no two whole journeys have to cross between two ramps with no weave to war
     for (one, other) in [(End.highway, End.ramp("R")), (End.ramp("R"), End.highway)] {
       entering = ways_through_middle(sketch, road, :ramp("R"), one)
       if models.all_meet(entering, ways_through_middle(sketch, road, :highway, other)) {
-        expect find_weaves(road, 600).size == 1
+        expect weaves_on(road, 600).size == 1
       }
     }
   }
