@@ -3,22 +3,23 @@
 // Traffic runs from left to right, so the driver's left is at the top.
 import unicode
 import ./alignment
+import ./change_layout { ChangeLayout }
 import ./continuity { Prospect }
 import ./names { among_words }
 import ./road { Connection, Level, RampKind, Road, Side }
-import ./routing { Leg }
 import ./study { Study }
 import ./tracks { Track }
 
 pub const margin = 32
 pub const lane_width = 48
 pub const half_lane = lane_width / 2
-pub const change_length = 56
 pub const badge_spacing = 20
 pub const caution_width = 28  // A warning mark and the gap between it and its sign.
 pub const name_size = 13
 pub const lane_label_size = 10
 const headings_height = 132
+
+pub data Point { x: Int, y: Int }
 
 pub data Span { left: Int, right: Int }
 
@@ -31,6 +32,7 @@ pub type Layout {
   tail_length: Int,  // How far a ramp runs beside the highway.
   track_count: Int,
   pub readonly tracks: List<Track>,
+  pub readonly changes: ChangeLayout,
   pub readonly sections: List<Span>,
   pub readonly top_levels: List<Level>,  // The highest level at each joint.
   pub readonly bottom: Int,
@@ -52,9 +54,10 @@ pub fn Layout.new(study: Study) -> Layout {
   queue_length = badge_spacing * (assigned.map(track => track.queue + 1).max() else 0)
   tail_length = max(60, queue_length + 8)
 
+  changes = ChangeLayout(study)
   var sections = List<Span>(), left = margin + queue_length
   for at in 0..road.sections.size {
-    right = left + section_width(study, assigned, tail_length, at)
+    right = left + section_width(study, at, changes.widths[at], tail_length)
     sections.push(Span { left, right })
     if at < road.joints.size { left = right + joint_width(road, offsets, at) }
   }
@@ -72,6 +75,7 @@ pub fn Layout.new(study: Study) -> Layout {
     tail_length,
     track_count,
     tracks: assigned,
+    changes,
     sections,
     top_levels,
     bottom,
@@ -129,13 +133,6 @@ pub proof fn tracks_keep_apart(page: Layout, upper: Int, lower: Int) {
   require 0 <= upper < page.tracks.size, 0 <= lower < page.tracks.size
   require page.track_count <= 9, page.tracks[upper].index < page.tracks[lower].index
   claim page.track_offset(upper) + 3 <= page.track_offset(lower)
-}
-
-// Returns how far before the end of its section a leg starts to change lanes, if it runs along the
-// middle of them. On another track it starts up to 10 pixels earlier or later.
-pub fn change_room(leg: Leg, slot: Size) -> Int {
-  if leg.changes() == 0 { return 0 }
-  leg.changes() * change_length + slot * change_length / tracks.slots_per_change + 12
 }
 
 // The viewer chooses the font, so this is a guess that's generous for bold Helvetica and its like.
@@ -208,23 +205,14 @@ fn joint_width(road: Road, offsets: [Int], at: Int) -> Int {
 
 // Grows with the square root of the length, so that short and long sections can share a page, and
 // then leaves room for all that's written in the section or beside it.
-fn section_width(study: Study, assigned: [Track], tail_length: Int, at: Int) -> Int {
+fn section_width(study: Study, at: Int, changes_width: Int, tail_length: Int) -> Int {
   section = study.road.sections[at]
   var width = max(70 + 5 * Int(section.length).isqrt(), text_width(section.name, name_size))
   if study.room is not none { width = max(width, text_width(length_label(study, at), 12)) }
-  var for_changes = 0
-  for index, route in study.routes {
-    step = at - route.journey.trip.first
-    if route.drawn_legs().get(step) is some(leg) {
-      for_changes = max(for_changes, change_room(leg, assigned[index].slots[step]))
-    }
-  }
 
   for lane, name in section.lanes {
-    width = max(
-      width,
-      text_width(lane_label(name, study.prospects[at][lane]), lane_label_size) + 16 + for_changes,
-    )
+    label = lane_label(name, study.prospects[at][lane])
+    width = max(width, text_width(label, lane_label_size) + 16 + changes_width)
   }
 
   for side in Side.all {

@@ -15,15 +15,6 @@ pub fn Curve.moved(self, by_y: Int) -> Curve {
   Curve { span: @span, start_y: @start_y + by_y, end_y: @end_y + by_y }
 }
 
-// Returns how far from its left end the curve reaches height `y`, which lies between its ends.
-pub fn Curve.distance_to(self, y: Int) -> Int {
-  // As t goes from 0 to 1, the curve makes 3t² - 2t³ of its way down. This solves that for t.
-  part = F64(y - @start_y) / F64(@end_y - @start_y)
-  t = 0.5 - ((1.0 - 2.0 * part).asin() / 3.0).sin()
-  distance = F64(@span.right - @span.left) * (1.5 * t * (1.0 - t) + t * t * t)
-  distance.round().to_int() else panic("the curve reaches that height")
-}
-
 // A lane's surface says how many lane changes it takes to stay on the highway from there.
 pub type Surface = ramp | stranded | several_changes | one_change | continuing
 

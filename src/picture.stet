@@ -2,12 +2,12 @@
 part legend, overlays
 
 import markup
-import ./layout { Layout, Span, margin }
+import ./layout { Layout, Point, Span, margin }
 import ./movements
 import ./pavement { Curve, Pavement, Strip }
 import ./road { Level, Ramp }
 import ./study { Study }
-import ./trails { Piece, Point, Trail }
+import ./trails { Piece, Trail }
 import ./weaving { Stretch }
 
 const style: Html = embed "style.html"

@@ -1,5 +1,6 @@
 // Turns a journey into the curves that show it on the page.
-import ./layout { Layout, Span, badge_spacing, change_length, half_lane, lane_width }
+import ./change_layout
+import ./layout { Layout, Point, Span, badge_spacing }
 import ./pavement { Curve }
 import ./road { Connection, Level, Ramp, Road }
 import ./routing { Leg }
@@ -7,8 +8,6 @@ import ./study { Study }
 
 // `top_level` is the highest level that anything has along the piece's span.
 pub data Piece { curve: Curve, level: Level = 0, top_level: Level = 0 }
-
-pub data Point { x: Int, y: Int }
 
 // Each piece begins where the one before it ends. `changes` has the points where it crosses a
 // dashed line. If it `joins` another trail, it ends on that one's line.
@@ -41,12 +40,11 @@ pub fn trace_route(study: Study, page: Layout, index: Int) -> Trail? {
     is_too_tight: route.outcome is :too_tight(_, _),
   }
 
-  offset = page.track_offset(index)
   trail.add_approach(page, index, journey.trip.first, journey.entrance, legs[0].enter)
 
   for step, leg in route.drawn_legs() {
     at = journey.trip.first + step
-    trail.add_leg(page, at, leg, page.tracks[index].slots[step], offset)
+    trail.add_leg(page, index, at, leg)
     if legs.get(step + 1) is some(next) {
       feed = study.road.joints[at].feeds.first_where(
         each => each.from == leg.leave and each.to == next.enter
@@ -60,6 +58,7 @@ pub fn trace_route(study: Study, page: Layout, index: Int) -> Trail? {
   }
 
   // So far the trail has followed the middle of each lane.
+  offset = page.track_offset(index)
   for edit piece in trail.pieces { piece.curve = piece.curve.moved(offset) }
 
   // Its last piece crosses the joint before the join, and moves over to the other's track.
@@ -96,36 +95,16 @@ fn Trail.add_exit(edit self, page: Layout, at: Int, exit: Ramp, lane: Int) {
   @add_straight(tail.left, tail.right - 12, page.y(at + 1, connection.to))
 }
 
-// Returns how far into a lane change a trail crosses the dashed line, if it runs `toward` pixels
-// nearer to that line than the middle of its lane is.
-fn distance_to_line(toward: Int) -> Int {
-  span = Span { left: 0, right: change_length }
-  Curve { span, start_y: toward, end_y: toward + lane_width }.distance_to(half_lane)
-}
-
-// Lane changes are drawn one at a time, near the section's end. They're shifted so that the trail
-// crosses each line right at its slot, once it has been moved to its track by `offset`.
-fn Trail.add_leg(edit self, page: Layout, at: Int, leg: Leg, slot: Size, offset: Int) {
-  span = page.sections[at]
-  direction = (leg.leave - leg.enter).sign()
-  to_line = distance_to_line(offset * direction)
-  var x = span.right - layout.change_room(leg, slot) + change_length / 2 - to_line, lane = leg.enter
-  @add_straight(span.left, x, page.y(at, lane))
-  while lane != leg.leave {
-    next = lane + direction
-    curve = Curve {
-      span: Span { left: x, right: x + change_length },
-      start_y: page.y(at, lane),
-      end_y: page.y(at, next),
-    }
-
-    @pieces.push(Piece { curve })
-    @changes.push(Point { x: x + to_line, y: (curve.start_y + curve.end_y) / 2 })
-    x += change_length
-    lane = next
+fn Trail.add_leg(edit self, page: Layout, index: Int, at: Int, leg: Leg) {
+  var x = page.sections[at].left
+  for change in change_layout.changes_along(page, index, at, leg) {
+    @add_straight(x, change.curve.span.left, change.curve.start_y)
+    @pieces.push(Piece { curve: change.curve })
+    @changes.push(change.diamond)
+    x = change.curve.span.right
   }
 
-  @add_straight(x, span.right, page.y(at, lane))
+  @add_straight(x, page.sections[at].right, page.y(at, leg.leave))
 }
 
 fn Trail.add_connection(edit self, page: Layout, at: Int, connection: Connection) {
