@@ -1,5 +1,6 @@
 // Compares the road in the SVG with the plan as it was written.
 import ./drawings { Drawing }
+import ./layout
 import ./models
 import ./plan
 import ./samples
@@ -107,6 +108,18 @@ test "only a dashed line is styled with gaps, and each kind of surface has its o
   }
 
   expect styled(drawing, "weave", "fill") is not none
+}
+
+test "text is styled in the sizes that the layout leaves space for" {
+  drawing = drawings.of(samples.random_sketch(0))
+  (class, size) = each(
+    ("lane", layout.lane_label_size),
+    ("title", layout.title_size),
+    ("note", layout.note_size),
+    ("warning", layout.warning_size),
+  )
+  expect styled(drawing, class, "font-size") == "{size}px"
+  expect drawing.style.contains("sans-serif; font-size: {layout.name_size}px;")
 }
 
 // test/visible.sh looks at the pixels, but only where there's a browser.

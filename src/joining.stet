@@ -79,12 +79,13 @@ fn first_place(all: [Listed], at: Int, ramp: ListedRamp, before: Section, after:
 
   beside = if ramp.kind is :entrance { before } else { after }
   match ramp.side {
-    :left => -all[at..].sum(other => room_beside(ramp, other))
-    :right => beside.lanes.size + 1 + all[..at].sum(other => room_beside(ramp, other))
+    :left => -all[at..].sum(other => places_beside(ramp, other))
+    :right => beside.lanes.size + 1 + all[..at].sum(other => places_beside(ramp, other))
   }
 }
 
-fn room_beside(ramp: ListedRamp, listed: Listed) -> Int {
+// Counts the places that `listed` takes among the ramps of this one's kind and side.
+fn places_beside(ramp: ListedRamp, listed: Listed) -> Int {
   :ramp(other) = listed.kind else return 0
   if other.kind == ramp.kind and other.side == ramp.side { other.lanes.size + 1 } else { 0 }
 }

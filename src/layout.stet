@@ -15,9 +15,14 @@ pub const lane_width = 48
 pub const half_lane = lane_width / 2
 pub const badge_spacing = 20
 pub const caution_width = 28  // A warning mark and the gap between it and its sign.
+const headings_height = 132
+
+// These font sizes have to match style.html's, and a test checks that they do.
 pub const name_size = 13
 pub const lane_label_size = 10
-const headings_height = 132
+pub const title_size = 24
+pub const note_size = 12
+pub const warning_size = 12
 
 pub data Point { x: Int, y: Int }
 
@@ -140,7 +145,7 @@ pub fn text_width(text: Str, size: Int) -> Int {
   (text.char_list().sum(c => letter_width(c)) * size).ceil_div(100)
 }
 
-// Returns the room for a character, in hundredths of the font's size.
+// Returns the width of a character, in hundredths of the font's size.
 fn letter_width(c: Char) -> Int {
   match c {
     'M' | 'W' | 'm' | '%' | '@' => 102
@@ -204,11 +209,13 @@ fn joint_width(road: Road, offsets: [Int], at: Int) -> Int {
 }
 
 // Grows with the square root of the length, so that short and long sections can share a page, and
-// then leaves room for all that's written in the section or beside it.
+// then leaves space for all that's written in the section or beside it.
 fn section_width(study: Study, at: Int, changes_width: Int, tail_length: Int) -> Int {
   section = study.road.sections[at]
   var width = max(70 + 5 * Int(section.length).isqrt(), text_width(section.name, name_size))
-  if study.room is not none { width = max(width, text_width(length_label(study, at), 12)) }
+  if study.room is not none {
+    width = max(width, text_width(length_label(study, at), note_size))
+  }
 
   for lane, name in section.lanes {
     label = lane_label(name, study.prospects[at][lane])
@@ -218,24 +225,24 @@ fn section_width(study: Study, at: Int, changes_width: Int, tail_length: Int) ->
   for side in Side.all {
     width = max(
       width,
-      ramp_room(study, at - 1, :exit, side, tail_length)
-        + ramp_room(study, at, :entrance, side, tail_length),
+      ramps_width(study, at - 1, :exit, side, tail_length)
+        + ramps_width(study, at, :entrance, side, tail_length),
     )
   }
 
   width
 }
 
-// Returns the room that the tails and signs of some ramps of joint `at` take along the highway.
-fn ramp_room(study: Study, at: Int, kind: RampKind, side: Side, tail_length: Int) -> Int {
+// Returns the width that the tails and signs of some ramps of joint `at` take along the highway.
+fn ramps_width(study: Study, at: Int, kind: RampKind, side: Side, tail_length: Int) -> Int {
   joint = study.road.joints.get(at) else return 0
-  var room = 0
+  var width = 0
   for ramp in joint.ramps {
     if ramp.kind == kind and ramp.side == side {
       mark = if study.warns_of(ramp) { caution_width } else { 0 }
-      room = max(room, tail_length + sign_width(ramp.name) + mark + 20)
+      width = max(width, tail_length + sign_width(ramp.name) + mark + 20)
     }
   }
 
-  room
+  width
 }

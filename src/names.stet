@@ -1,7 +1,7 @@
 // Prepares a planner's names to be shown among other words.
 
 // A name that's written from right to left would carry the arrows and numbers beside it along. So
-// it's put between Unicode's two isolating marks, which take no room.
+// it's put between Unicode's two isolating marks, which take no space.
 pub fn among_words(name: Str) -> Text {
   if name.chars.any(c => is_right_to_left(c)) { "\u{2068}{name}\u{2069}" } else { name }
 }

@@ -85,7 +85,7 @@ data Bracket { span: Span, label: Text, row: Size }
 
 // A label is centred under its bracket, unless that would take it off the page.
 fn Bracket.label_span(self) -> Span {
-  width = layout.text_width(@label, 12)
+  width = layout.text_width(@label, layout.warning_size)
   left = max(margin, @span.middle() - width / 2)
   Span { left, right: left + width }
 }

@@ -176,9 +176,8 @@ fn Pavement.mark_tapers(edit self, road: Road, page: Layout, at: Int) {
   }
 }
 
-// Returns what lies between `place` and the lane beside it, if that one isn't `connected`. `side`
-// is
-// -1 for the left, and 1 for the right.
+// Returns what lies between `place` and the lane beside it, if that one isn't `connected`.
+// `side` is -1 for the left, and 1 for the right.
 fn line_to_taper(section: Section, connected: [Int], place: Int, side: Int) -> Line? {
   if connected.has(place + side) { return none }
   section.lines.get(min(place, place + side))

@@ -55,7 +55,8 @@ pub fn draw(study: Study) -> Text {
   parts.append(key.parts)
 
   var right = max(key.right, page.sections[study.road.joints.size].right)
-  right = max(right, margin + max(layout.text_width(title, 24), layout.text_width(note, 12)))
+  right = max(right, margin + layout.text_width(title, layout.title_size))
+  right = max(right, margin + layout.text_width(note, layout.note_size))
   for bracket in brackets { right = max(right, bracket.right()) }
   width = right + margin
   height = key.bottom + margin

@@ -8,7 +8,7 @@ pub data Track {
   queue: Size,
 }
 
-// Returns a track for each route. One with no permitted way isn't drawn, so it takes no room.
+// Returns a track for each route. One with no permitted way isn't drawn, so it takes no space.
 pub fn assign(routes: [Route]) -> List<Track> {
   var tracks = List<Track>()
   var users = Map<(Int, Int), Set<Size>>(), queues = Map<(Int, Int), Size>()

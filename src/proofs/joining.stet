@@ -1,7 +1,7 @@
 // Why the places that ramps are given keep the order in which they were listed.
 part of joining
 
-spec fn room(listed: Listed, kind: RampKind, side: Side) -> Int {
+spec fn places_taken(listed: Listed, kind: RampKind, side: Side) -> Int {
   claim result >= 0
 
   :ramp(ramp) = listed.kind else return 0
@@ -12,9 +12,12 @@ spec fn room(listed: Listed, kind: RampKind, side: Side) -> Int {
 spec fn place(all: [Listed], spot: Spot, kind: RampKind, section: Section) -> Int {
   if spot.zone == 0 or not (0 <= spot.at < all.size) { return spot.lane }
   if spot.zone < 0 {
-    spot.lane - all[spot.at..].sum(other => room(other, kind, :left))
+    spot.lane - all[spot.at..].sum(other => places_taken(other, kind, :left))
   } else {
-    spot.lane + section.lanes.size + 1 + all[..spot.at].sum(other => room(other, kind, :right))
+    spot.lane
+      + section.lanes.size
+      + 1
+      + all[..spot.at].sum(other => places_taken(other, kind, :right))
   }
 }
 
