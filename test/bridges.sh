@@ -2,10 +2,7 @@
 # Has Chromium paint journeys that pass under bridges, and follows each one pixel by pixel.
 set -e
 
-if ! command -v chromium > /dev/null; then
-  echo 'it needs Chromium' > "$SKIP_FILE"
-  exit 0
-fi
+. "$(dirname "$0")/browser.sh"
 
 # Draws the road on standard input with the journey $1 in each of the eight colours.
 draw() {
@@ -15,7 +12,6 @@ draw() {
 }
 
 {
-  echo '<!doctype html><meta charset="utf-8"><body>'
   draw 'from start lane a to end lane b' <<'END'
 section "A" 500m a | b
 feed a b bridge
@@ -42,24 +38,21 @@ feed a b bridge
 feed a to b
 section "B" 100m a | b : c
 END
-  cat <<'END'
-<script>
-// Paints the road with only the lines of one colour on it. The page's load event waits for this.
-function snapshot(svg, colour) {
+} > pictures
+
+check_in_browser pictures 3 <<'END'
+// Paints the road with only the lines of one colour on it.
+function snapshotInColour(svg, colour) {
   const copy = svg.cloneNode(true)
   for (const each of copy.querySelectorAll(`path[stroke]:not([stroke='${colour}']), .mark, text`)) {
     each.remove()
   }
-  const image = new Image()
-  image.src = 'data:image/svg+xml,' + encodeURIComponent(new XMLSerializer().serializeToString(copy))
-  return image
+  return snapshot(copy)
 }
 
 // Returns a function that gives the red, green and blue at a point.
 function painted(image) {
-  const context = new OffscreenCanvas(image.width, image.height).getContext('2d')
-  context.drawImage(image, 0, 0)
-  const all = context.getImageData(0, 0, image.width, image.height).data
+  const all = pixels(image)
   return ({ x, y }) => {
     const at = 4 * (Math.floor(y) * image.width + Math.floor(x))
     return [...all.slice(at, at + 3)]
@@ -80,19 +73,18 @@ function* points(line) {
   }
 }
 
-const trials = [...document.querySelectorAll('svg')].flatMap(svg => {
-  const bare = snapshot(svg, 'none')
+const trials = pictures.flatMap(svg => {
+  const bare = snapshotInColour(svg, 'none')
   return [...svg.querySelectorAll('.journey')].map(line => ({
     line,
     bare,
-    image: snapshot(svg, line.getAttribute('stroke')),
+    image: snapshotInColour(svg, line.getAttribute('stroke')),
     decks: [...svg.querySelectorAll('.level path[d$=Z]')]
       .filter(deck => line.compareDocumentPosition(deck) & Node.DOCUMENT_POSITION_FOLLOWING),
   }))
 })
 
-onload = () => {
-  const faults = []
+checkOnLoad(() => {
   let covered = 0
   for (const { line, bare, image, decks } of trials) {
     const colour = line.getAttribute('stroke'), shown = painted(image), without = painted(bare)
@@ -120,13 +112,5 @@ onload = () => {
   }
 
   if (covered < 2000) faults.push(`only ${covered} points are under a bridge`)
-  document.documentElement.textContent = `\n${faults.length} faults\n${faults.join('\n')}`
-}
-</script>
+})
 END
-} > page.html
-
-# The page is the one that was just written, and Chromium's own sandbox doesn't start as root.
-timeout 120 chromium --headless --no-sandbox --disable-gpu --user-data-dir=profile \
-  --dump-dom page.html > measured 2> errors || { cat errors; exit 1; }
-grep -qx '0 faults' measured || { head -n 20 measured; exit 1; }

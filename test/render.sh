@@ -2,11 +2,9 @@
 # Has Chromium lay out the pictures, and measures their text, which the other tests can't see.
 set -e
 
-if ! command -v chromium > /dev/null \
-    || ! fc-match Helvetica | grep -qE 'Helvetica|Arial|Liberation|Nimbus'; then
-  echo 'it needs Chromium, and a font with the widths of Helvetica' > "$SKIP_FILE"
-  exit 0
-fi
+. "$(dirname "$0")/browser.sh"
+fc-match Helvetica | grep -qE 'Helvetica|Arial|Liberation|Nimbus' \
+  || skip 'it needs a font with the widths of Helvetica'
 
 # Draws two roads with names made of $1. One has a weave, and the other is shorter than its title.
 draw() {
@@ -64,14 +62,14 @@ long_names() {
 }
 
 {
-  echo '<!doctype html><meta charset="utf-8"><body>'
   long_names | while read -r name; do draw "$name"; done
   for name in i WWWWWWWWWWWWWWWWWWWWWWWWWWWWWWWWWWWWWWWW עכו; do draw_with_room "$name"; done
 
   # Hebrew, Arabic, Syriac, Thaana, N'Ko, and the presentation forms of the first two.
   for name in עכו عمان ܐܪܡ މލ ߒߞߏ שׁשׂ ﻣﺼﺮ; do draw "$name"; done
-  cat <<'END'
-<script>
+} > pictures
+
+check_in_browser pictures 565 <<'END'
 const inside = (a, b) =>
   b.x <= a.x && a.x + a.width <= b.x + b.width && b.y <= a.y && a.y + a.height <= b.y + b.height
 const overlap = (a, b) =>
@@ -84,9 +82,7 @@ function isInOrder(text) {
   return places.every((x, i) => i == 0 || places[i - 1] <= x)
 }
 
-const faults = []
-const pictures = document.querySelectorAll('svg')
-for (const svg of pictures) {
+function checkText(svg) {
   const all = selector => [...svg.querySelectorAll(selector)]
   const check = (text, holds, fault) => holds || faults.push(`${text.textContent}: ${fault}`)
 
@@ -108,13 +104,5 @@ for (const svg of pictures) {
   }
 }
 
-document.documentElement.textContent =
-  `\n${pictures.length} pictures, ${faults.length} faults\n${faults.join('\n')}`
-</script>
+checkOnLoad(() => pictures.forEach(checkText))
 END
-} > page.html
-
-# The page is the one that was just written, and Chromium's own sandbox doesn't start as root.
-timeout 120 chromium --headless --no-sandbox --disable-gpu --user-data-dir=profile \
-  --dump-dom page.html > measured 2> errors || { cat errors; exit 1; }
-grep -qx '565 pictures, 0 faults' measured || { head -n 20 measured; exit 1; }

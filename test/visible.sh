@@ -3,13 +3,9 @@
 # to make a clear difference, so this notices one that's too thin, too faint or covered up.
 set -e
 
-if ! command -v chromium > /dev/null; then
-  echo 'it needs Chromium' > "$SKIP_FILE"
-  exit 0
-fi
+. "$(dirname "$0")/browser.sh"
 
 {
-  echo '<!doctype html><meta charset="utf-8"><body>'
   "$PROGRAM" - <<'END'
 section "Quay" 900m a : b
 feed a b
@@ -47,21 +43,9 @@ section "Moor" 700m a : b
 journey from "Mill Road" to end
 journey from start lane a to end
 END
-  cat <<'END'
-<script>
-// The page's load event waits for these images.
-function snapshot(svg) {
-  const image = new Image()
-  image.src = 'data:image/svg+xml,' + encodeURIComponent(new XMLSerializer().serializeToString(svg))
-  return image
-}
+} > pictures
 
-function pixels(image) {
-  const context = new OffscreenCanvas(image.width, image.height).getContext('2d')
-  context.drawImage(image, 0, 0)
-  return context.getImageData(0, 0, image.width, image.height).data
-}
-
+check_in_browser pictures 3 <<'END'
 // Counts the pixels in which red, green or blue differs by at least `contrast`, out of 255.
 function differences(one, other, contrast) {
   let count = 0
@@ -93,8 +77,7 @@ const roomFindings = [
 const areOneDot = (a, b) => a.matches('.join') && b.matches('.join')
   && ['cx', 'cy'].every(name => a.getAttribute(name) == b.getAttribute(name))
 
-const faults = []
-const pictures = [...document.querySelectorAll('svg')].map(svg => {
+const snapshots = pictures.map(svg => {
   const expected = svg.matches('.room') ? [...findings, ...roomFindings] : findings
   const trials = expected.flatMap(([selector, contrast, least]) => {
     const elements = [...svg.querySelectorAll(selector)]
@@ -120,22 +103,13 @@ const pictures = [...document.querySelectorAll('svg')].map(svg => {
   return { image: snapshot(svg), trials }
 })
 
-onload = () => {
-  for (const { image, trials } of pictures) {
+checkOnLoad(() => {
+  for (const { image, trials } of snapshots) {
     const whole = pixels(image)
     for (const { name, needed, contrast, without } of trials) {
       const shown = differences(whole, pixels(without), contrast)
       if (shown < needed) faults.push(`${name}: shows in ${shown} pixels, and needs ${needed}`)
     }
   }
-
-  document.documentElement.textContent = `\n${faults.length} faults\n${faults.join('\n')}`
-}
-</script>
+})
 END
-} > page.html
-
-# The page is the one that was just written, and Chromium's own sandbox doesn't start as root.
-timeout 120 chromium --headless --no-sandbox --disable-gpu --user-data-dir=profile \
-  --dump-dom page.html > measured 2> errors || { cat errors; exit 1; }
-grep -qx '0 faults' measured || { head -n 20 measured; exit 1; }
