@@ -79,7 +79,7 @@ test "the straight feeds are those that the picture draws level, and the model's
       }
     }
 
-    road = plan.parse(sketch.text()).road
+    road = samples.road_of(sketch)
     expect straight_feeds(road, offsets_of(sketch.text())) == level
     expect models.straight_feeds(road) == level
   }

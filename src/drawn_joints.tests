@@ -1,7 +1,6 @@
 // Compares the ramps, connections and tapers in the SVG with the plan as it was written.
 import ./drawings { Band, Course, Drawing, Rect, Sweep }
 import ./models
-import ./plan
 import ./samples
 import ./sketches { Sketch, Stretch, Wire }
 
@@ -260,7 +259,7 @@ data Feed { from: Int, to: Int, drop: Int, is_through: Bool }
 
 test "no other offset bends fewer through lanes, and ties go as NOTES.md says" (seed: u64) {
   for_each_joint(seed, (sketch, drawing, at) => {
-    chains = models.unbroken_chains(plan.parse(sketch.text()).road)
+    chains = models.unbroken_chains(samples.road_of(sketch))
     feeds = sketch.links(at, :feed).flat_map(link => link.wires()).map(wire => {
       (from, to) = (sketch.sections[at].index(wire.from), sketch.sections[at + 1].index(wire.to))
       top = drawing.course(sketch, at, wire).top

@@ -145,7 +145,7 @@ test "each journey that has a way can be followed along the best one, between it
 ) {
   for sketch in with_usual(samples.batch(seed)) {
     drawing = drawings.of(sketch)
-    road = plan.parse(sketch.text()).road
+    road = samples.road_of(sketch)
     all = traces(drawing)
     var remaining = all.map(trace => followed(all, trace))
     for index, errand in sketch.journeys() {
@@ -205,7 +205,7 @@ test "a journey keeps to the pavement, and only crosses dashed lines, at a diamo
 test "the legend gives each journey's number, colour, ends and lane changes" (seed: u64) {
   sketch = samples.random_sketch(seed)
   drawing = drawings.of(sketch)
-  road = plan.parse(sketch.text()).road
+  road = samples.road_of(sketch)
   badges = drawing.all("circle", "mark").filter(each => not is_on_road(drawing, each.number("cy")))
   expect badges.size == sketch.journeys().size
   for index, errand in sketch.journeys() {
@@ -237,7 +237,7 @@ fn expect_joins(drawing: Drawing, joins: [PlainJoin?]) {
 
 test "a usual journey ends where it first enters a lane with a lower one, and says so" (seed: u64) {
   for sketch in with_usual(samples.batch(seed)) {
-    expect_joins(drawings.of(sketch), models.joins(sketch, plan.parse(sketch.text()).road))
+    expect_joins(drawings.of(sketch), models.joins(sketch, samples.road_of(sketch)))
   }
 }
 
@@ -355,7 +355,7 @@ test "with room, a journey joins one with the same way, and passes just its own 
     }
 
     drawing = drawings.of(sketch, room: room)
-    road = plan.parse(sketch.text()).road
+    road = samples.road_of(sketch)
     expect_joins(drawing, room_models.joins(sketch, road, room))
 
     all = traces(drawing)
@@ -408,7 +408,7 @@ test "just the journeys that are too tight are dotted, and the legend words them
   for room in 1..=8 {
     sketch = samples.cramped_sketch(seed +% u64(room))
     drawing = drawings.of(sketch, room: room)
-    road = plan.parse(sketch.text()).road
+    road = samples.road_of(sketch)
     trips = sketch.journeys().map(errand => models.trip_of(sketch, errand))
     expect drawing.elements.filter(each => each.tag == "tspan").map(each => each.text)
       == trips.map(trip => room_models.summary(road, trip, room))

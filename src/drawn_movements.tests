@@ -1,6 +1,5 @@
 // Compares the movements and warning marks in the SVG with what the plain searches find.
 import ./drawings { Drawing, Element, Rect }
-import ./plan
 import ./room_models
 import ./samples
 
@@ -33,7 +32,7 @@ test "the picture lists the report's movements, and marks just the ramps that th
   for room in 1..=8 {
     sketch = samples.cramped_sketch(seed +% u64(room))
     drawing = drawings.of(sketch, room: room)
-    road = plan.parse(sketch.text()).road
+    road = samples.road_of(sketch)
     lines = drawing.all("text", "heading") + drawing.all("text", "movement")
     expect lines.map(line => line.text) == room_models.movement_lines(sketch, road, room)
 

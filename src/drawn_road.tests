@@ -2,7 +2,6 @@
 import ./drawings { Drawing }
 import ./layout
 import ./models
-import ./plan
 import ./samples
 
 test "sections are drawn in order, each under its name and length" (seed: u64) {
@@ -31,7 +30,7 @@ fn shading(changes: Int?) -> (Text, Text) {
 test "lanes are drawn and named from left to right, and show what it takes to stay on" (seed: u64) {
   for sketch in samples.batch(seed) {
     drawing = drawings.of(sketch)
-    road = plan.parse(sketch.text()).road
+    road = samples.road_of(sketch)
     for at, section in sketch.sections {
       lanes = drawing.lanes(at)
       expect lanes.size == section.lanes.size

@@ -1,7 +1,6 @@
 // Compares the highlights in the SVG with the weaves that a plain search finds.
 import ./drawings { Drawing }
 import ./models { PlainWeave }
-import ./plan
 import ./samples
 
 fn expect_highlights(drawing: Drawing, weaves: [PlainWeave]) {
@@ -36,7 +35,7 @@ fn expect_highlights(drawing: Drawing, weaves: [PlainWeave]) {
 test "exactly the sections of each short weave are shaded, bracketed and labelled" (seed: u64) {
   for short in 300..=1200 by 100 {
     sketch = samples.random_sketch(seed +% u64(short))
-    weaves = models.weaves(plan.parse(sketch.text()).road, short)
+    weaves = models.weaves(samples.road_of(sketch), short)
     expect_highlights(drawings.of(sketch, short), weaves)
   }
 }
@@ -45,5 +44,5 @@ test "between solid lines, the shading and the bracket cover just where the traf
   seed: u64,
 ) {
   sketch = samples.random_corridor(seed)
-  expect_highlights(drawings.of(sketch, 400), models.weaves(plan.parse(sketch.text()).road, 400))
+  expect_highlights(drawings.of(sketch, 400), models.weaves(samples.road_of(sketch), 400))
 }

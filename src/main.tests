@@ -1,6 +1,7 @@
 // These tests run the real main on a simulated machine.
 import tasks
 import server/scenarios { CommandResult, read_file, read_file_bytes, run_command, write_file }
+import ./samples
 
 const small_plan = """
   title "A1"
@@ -115,13 +116,15 @@ test "a plan that comes through a pipe isn't overwritten" with scenarios {
   })
 }
 
-const two_sections = "section \"A\" 500m a : b\nfeed a b\nsection \"B\" 500m a : b\n"
+fn piped_plan() -> Text {
+  samples.two_sections("a : b", "feed a b", "a : b", length: 500) + "\n"
+}
 
 test "nor is a draft that a pipe fills in" with scenarios {
-  draft = two_sections.replace("\"B\" 500m", "\"B\" TBD")
+  draft = piped_plan().replace("\"B\" 500m", "\"B\" TBD")
   with_tool(() => {
     write_file("plan", draft)
-    expect run_command("- -o plan", input: two_sections) == CommandResult {
+    expect run_command("- -o plan", input: piped_plan()) == CommandResult {
       exit_code: 2,
       stderr: "lanes: won't overwrite plan, which may be where the plan came from\n",
     }
@@ -136,8 +139,8 @@ test "an earlier picture is replaced, though the plan comes through a pipe" with
       "out.svg",
       "<svg xmlns=\"http://www.w3.org/2000/svg\" width=\"10\" height=\"10\"></svg>\n",
     )
-    expect run_command("- -o out.svg", input: two_sections) == CommandResult {}
-    expect read_file("out.svg") == run_command("-", input: two_sections).stdout
+    expect run_command("- -o out.svg", input: piped_plan()) == CommandResult {}
+    expect read_file("out.svg") == run_command("-", input: piped_plan()).stdout
   })
 }
 
@@ -151,10 +154,10 @@ test "with a plan on standard input, -o only replaces an empty file, a picture o
   earlier = concat([whole[..max(0, whole.size - Int(kept) % 3)], rest])
   with_tool(() => {
     write_file("out", earlier)
-    result = run_command("- -o out", input: two_sections)
+    result = run_command("- -o out", input: piped_plan())
     if earlier.is_empty() or beginnings[..2].any(each => earlier.starts_with(each)) {
       expect result == CommandResult {}
-      expect read_file("out") == run_command("-", input: two_sections).stdout
+      expect read_file("out") == run_command("-", input: piped_plan()).stdout
     } else {
       expect result.exit_code == 2 and result.stderr.contains("won't overwrite")
       expect read_file_bytes("out") == earlier

@@ -1,8 +1,8 @@
 import ./plan
+import ./samples
 
 fn paved(before: Str, connections: Str, after: Str) -> (Pavement, Span) {
-  study =
-    Study(plan.parse("section \"A\" 1m {before}\n{connections}\nsection \"B\" 1m {after}"), 600)
+  study = Study(plan.parse(samples.two_sections(before, connections, after, length: 1)), 600)
   page = Layout(study)
   (pave(study, page), page.joint(0))
 }

@@ -4,7 +4,7 @@ import ./sketches { Sketch }
 
 // Parses two sections of lanes a and b, with these lines between them, starting at line 2.
 fn joined_by(lines: Str) -> Joint {
-  parse("section \"A\" 100m a : b\n{lines}\nsection \"B\" 100m a : b").road.joints[0]
+  parse(samples.two_sections("a : b", lines, "a : b")).road.joints[0]
 }
 
 fn refusal(work: fn() fails Mistake) -> Text {

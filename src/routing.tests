@@ -1,6 +1,6 @@
 import ./models { lines_crossed }
 import ./plan
-import ./samples
+import ./samples { two_sections }
 
 fn way_through(text: Str, start_lanes: [Int], end_lanes: [Int]) -> List<(Int, Int)>? {
   road = plan.parse(text).road
@@ -9,30 +9,27 @@ fn way_through(text: Str, start_lanes: [Int], end_lanes: [Int]) -> List<(Int, In
   legs.map(leg => (leg.enter, leg.leave))
 }
 
-fn two_sections(first: Str, feeds: Str, second: Str) -> Text {
-  "section \"A\" 100m {first}\nfeed {feeds}\nsection \"B\" 100m {second}"
-}
-
 test "a change is made as late as the lines allow" {
-  expect way_through(two_sections("a : b", "a b", "a : b"), [0], [1]) == [(0, 0), (0, 1)]
-  expect way_through(two_sections("a : b", "a b", "a | b"), [0], [1]) == [(0, 1), (1, 1)]
+  expect way_through(two_sections("a : b", "feed a b", "a : b"), [0], [1]) == [(0, 0), (0, 1)]
+  expect way_through(two_sections("a : b", "feed a b", "a | b"), [0], [1]) == [(0, 1), (1, 1)]
 }
 
 test "solid lines and dividers can make a trip impossible" {
-  expect way_through(two_sections("a || b", "a b", "a | b"), [0], [1]) is none
-  expect way_through(two_sections("a : b", "a b", "a : b"), [], [1]) is none
+  expect way_through(two_sections("a || b", "feed a b", "a | b"), [0], [1]) is none
+  expect way_through(two_sections("a : b", "feed a b", "a : b"), [], [1]) is none
 }
 
 test "of two lanes that are as near and as good, the left one is taken" {
-  expect way_through(two_sections("a : b : c", "a c", "a | c"), [1], [0, 1]) == [(1, 0), (0, 0)]
+  expect way_through(two_sections("a : b : c", "feed a c", "a | c"), [1], [0, 1])
+    == [(1, 0), (0, 0)]
 }
 
 test "following a fork isn't a lane change" {
-  expect way_through(two_sections("a", "a a to a b", "a | b"), [0], [1]) == [(0, 0), (1, 1)]
+  expect way_through(two_sections("a", "feed a a to a b", "a | b"), [0], [1]) == [(0, 0), (1, 1)]
 }
 
 // Lane a forks three ways, and lane z keeps the branch to r straight.
-fn fork_into(second: Str) -> Text { two_sections("a | z", "a a a z to p q r z", second) }
+fn fork_into(second: Str) -> Text { two_sections("a | z", "feed a a a z to p q r z", second) }
 
 test "of equally good branches the straight one is taken, or else the left one" {
   road = fork_into("p | q | r | z")
@@ -45,12 +42,12 @@ test "keeping straight on is never worth a lane change" {
 }
 
 test "a journey starts in the leftmost lane, even if only another runs straight" {
-  expect way_through(two_sections("a | b | c", "a b c", "a || b | c"), [0, 1], [0, 1])
+  expect way_through(two_sections("a | b | c", "feed a b c", "a || b | c"), [0, 1], [0, 1])
     == [(0, 0), (0, 0)]
 }
 
 test "a change is still put off, even if that means taking a branch that bends" {
-  road = two_sections("a : b | c", "a a b c to e a b c", "e : m : n | a | b | c")
+  road = two_sections("a : b | c", "feed a a b c to e a b c", "e : m : n | a | b | c")
   expect way_through(road, [0], [1, 4]) == [(0, 0), (0, 1)]
 }
 

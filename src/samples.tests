@@ -1,13 +1,20 @@
-// Builds small random plans, for the tests of other modules.
+// Builds small plans, most of them random, for the tests of other modules.
 import random
 import ./plan
-import ./road { Road }
+import ./road { Metres, Road }
 import ./sketches { Errand, Link, LinkKind, Sketch, Stretch }
 
 const markings: List<Text> = [":", ":", ":", ":", "|", "||"]
 
 // Each section takes these in its own order, so a lane's name says nothing about its place.
 const lane_names: List<Text> = ["a", "b", "c", "1", "2"]
+
+// Returns a plan of sections A and B, with these lanes, and these lines between them from line 2.
+pub fn two_sections(before: Str, connections: Str, after: Str, length: Metres = 100) -> Text {
+  "section \"A\" {length}m {before}\n{connections}\nsection \"B\" {length}m {after}"
+}
+
+pub fn road_of(sketch: Sketch) -> Road { plan.parse(sketch.text()).road }
 
 // Returns a valid plan with up to five sections of up to four lanes. The parser has no say in it.
 pub fn random_sketch(seed: u64) -> Sketch {
@@ -140,7 +147,7 @@ pub fn batch(seed: u64) -> List<Sketch> {
 
 pub fn random_plan(seed: u64) -> Text { random_sketch(seed).text() }
 
-pub fn random_road(seed: u64) -> Road { plan.parse(random_plan(seed)).road }
+pub fn random_road(seed: u64) -> Road { road_of(random_sketch(seed)) }
 
 fn random_section(edit rng: random.Rng, at: Int) -> Stretch {
   count = 1 + rng.below(4)

@@ -1,7 +1,7 @@
 import ./models
 import ./plan
 import ./room_models { PlainWay }
-import ./samples
+import ./samples { two_sections }
 import ./sketches { Link, Sketch, Stretch }
 
 // Returns the section, start and end of each change on the way from lane `from` to lane `to`.
@@ -10,10 +10,6 @@ fn changes(text: Str, from: Int, to: Int, room: Metres) -> List<(Int, Int, Int)>
   trip = Trip { first: 0, last: road.joints.size, start_lanes: [from], end_lanes: [to] }
   way = try best_way(road, trip, room, models.straight_feeds(road))
   way.lane_changes(road.starts(), 0, room).map(change => (change.at, change.start, change.end))
-}
-
-fn two_sections(first: Str, feeds: Str, second: Str) -> Text {
-  "section \"A\" 100m {first}\n{feeds}\nsection \"B\" 100m {second}"
 }
 
 test "one change may start where another finishes, but not a metre sooner" {
@@ -71,7 +67,7 @@ test "a fork's straight branch is only taken if it has room" {
 
 test "the way and its changes are those that the plain search chooses" (seed: u64) {
   sketch = samples.cramped_sketch(seed)
-  road = plan.parse(sketch.text()).road
+  road = samples.road_of(sketch)
   straight = models.straight_feeds(road)
   for errand in samples.possible_errands(sketch) {
     trip = models.trip_of(sketch, errand)
@@ -99,7 +95,7 @@ fn minced(sketch: Sketch) -> Sketch {
 }
 
 fn fewest_changes(sketch: Sketch, room: Metres) -> List<Int?> {
-  road = plan.parse(sketch.text()).road
+  road = samples.road_of(sketch)
   straight = models.straight_feeds(road)
   samples.possible_errands(sketch).map(errand => {
     best_way(road, models.trip_of(sketch, errand), room, straight)

@@ -1,11 +1,11 @@
 import ./plan
+import ./samples
 import ./study { Study }
 
 // Returns the closing and the opening tapers, each as its lane and its tip. A tip is counted in
 // half lanes from the middle of the first section's left lane.
 fn tips(before: Str, connections: Str, after: Str) -> (List<(Int, Int)>, List<(Int, Int)>) {
-  study =
-    Study(plan.parse("section \"A\" 1m {before}\n{connections}\nsection \"B\" 1m {after}"), 600)
+  study = Study(plan.parse(samples.two_sections(before, connections, after, length: 1)), 600)
   page = Layout(study)
   (
     in_half_lanes(page, closing(study.road, page, 0)),

@@ -33,7 +33,7 @@ test "the most room may be on a way with more lane changes" {
 
 test "the most room from every origin is what the plain search finds" (seed: u64, limit: u8) {
   sketch = samples.cramped_sketch(seed)
-  road = plan.parse(sketch.text()).road
+  road = samples.road_of(sketch)
   room = 1 + Int(limit) % 32
   for to in sketch.ends(:exit) {
     errands = samples.possible_errands(sketch).filter(errand => errand.to == to)

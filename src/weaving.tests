@@ -152,7 +152,7 @@ fn random_roads(seed: u64) -> List<Road> {
 }
 
 fn interchanges(seed: u64) -> List<Road> {
-  List.filled_by(5, extra => plan.parse(samples.random_interchange(seed +% u64(extra)).text()).road)
+  List.filled_by(5, extra => samples.road_of(samples.random_interchange(seed +% u64(extra))))
 }
 
 fn expect_plain_weaves(road: Road, longest: Metres) {
@@ -170,13 +170,13 @@ test "the weaves are those where every pair of permitted ways meets" (seed: u64)
 test "between solid lines, a weave is the shortest stretch over which two streams meet" (
   seed: u64,
 ) {
-  road = plan.parse(samples.random_corridor(seed).text()).road
+  road = samples.road_of(samples.random_corridor(seed))
   for longest in [100, 300, 600, 1500] { expect_plain_weaves(road, longest) }
 }
 
 // This knows nothing of where two streams meet.
 test "a weave lies between its ramps, so it's never lost if they're close enough" (seed: u64) {
-  road = plan.parse(samples.random_corridor(seed).text()).road
+  road = samples.road_of(samples.random_corridor(seed))
   starts = road.starts()
   for weave in weaves_on(road, 10_000) {
     first = joint_of(road, weave.entrance) + 1
@@ -231,7 +231,7 @@ test "no two whole journeys have to cross between two ramps with no weave to war
 ) {
   for extra in 0..u64(5) {
     sketch = samples.random_interchange(seed +% extra)
-    road = plan.parse(sketch.text()).road
+    road = samples.road_of(sketch)
     for (one, other) in [(End.highway, End.ramp("R")), (End.ramp("R"), End.highway)] {
       entering = ways_through_middle(sketch, road, :ramp("R"), one)
       if models.all_meet(entering, ways_through_middle(sketch, road, :highway, other)) {
