@@ -191,629 +191,10 @@ test "a damaged plan is handled or refused" (position: u16, new_byte: u8?) {
   })
 }
 
-// Runs one of the owner's cases.
-fn expect_report(room: Int?, text: Str, expected: Str) {
+// Runs the command on a plan, with --report and these options, and checks all that it prints.
+pub fn expect_report(options: Str, text: Str, expected: Str) {
   with_tool(() => {
     write_file("plan", text)
-    option = room.map(metres => " --room {metres}") else ""
-    expect run_command("plan --report{option}") == CommandResult { stdout: expected }
-  })
-}
-
-test "three changes in 550 m are too tight for 200 m each" with scenarios {
-  text = """
-    section "A" 800m a : b : c
-    feed a b c
-    entrance left "Link" to x
-    section "B" 550m x : a : b : c
-    feed x a b c
-    exit right "Market" from c
-    section "C" 900m x : a : b : c
-    journey from "Link" to "Market"
-    """
-  expect_report(200, text, """
-    Lanes, from left to right
-      A, 800 m
-        a: through lane
-        b: through lane
-        c: through lane
-      B, 550 m
-        x: continues to the end
-        a: through lane
-        b: through lane
-        c: through lane
-      C, 900 m
-        x: continues to the end
-        a: through lane
-        b: through lane
-        c: through lane
-
-    Journeys
-      1. Link → Market: 3 lane changes, too tight (183 m at most)
-           x to c in B
-
-    Weaves of 600 m or less
-      Link → Market: 550 m two-sided weave
-
-    Movements without 200 m for each lane change
-      Link → Market: 3 lane changes, too tight (183 m at most)
-
-    """)
-}
-
-test "changes run across the cuts in a section" with scenarios {
-  text = """
-    section "A" 800m a : b : c
-    feed a b c
-    entrance left "Link" to x
-    section "B1" 150m x : a : b : c
-    feed x a b c
-    section "B2" 217m x : a : b : c
-    feed x a b c
-    section "B3" 183m x : a : b : c
-    feed x a b c
-    exit right "Market" from c
-    section "C" 900m x : a : b : c
-    journey from "Link" to "Market"
-    """
-  expect_report(183, text, """
-    Lanes, from left to right
-      A, 800 m
-        a: through lane
-        b: through lane
-        c: through lane
-      B1, 150 m
-        x: continues to the end
-        a: through lane
-        b: through lane
-        c: through lane
-      B2, 217 m
-        x: continues to the end
-        a: through lane
-        b: through lane
-        c: through lane
-      B3, 183 m
-        x: continues to the end
-        a: through lane
-        b: through lane
-        c: through lane
-      C, 900 m
-        x: continues to the end
-        a: through lane
-        b: through lane
-        c: through lane
-
-    Journeys
-      1. Link → Market: 3 lane changes
-           x to a in B2, from 801 m to 984 m
-           a to b in B2, from 984 m to 1167 m
-           b to c in B3, from 1167 m to 1350 m
-
-    Weaves of 600 m or less
-      Link → Market: 550 m two-sided weave
-
-    Movements without 183 m for each lane change
-      none
-
-    """)
-}
-
-test "a short gap in a solid line is too tight, and a lane behind one has no way" with scenarios {
-  text = """
-    section "A" 900m hov | a
-    feed hov a
-    section "Gap" 120m hov : a
-    feed hov a
-    section "B" 900m hov | a | bus
-    feed hov a bus
-    exit right "Depot" from bus
-    section "C" 400m hov | a | bus
-    feed hov a
-    exit right "Port" from a
-    section "D" 500m hov | a
-    journey from start lane hov to "Port"
-    journey from start lane a to "Port"
-    """
-  expect_report(200, text, """
-    Lanes, from left to right
-      A, 900 m
-        hov: through lane
-        a: through lane
-      Gap, 120 m
-        hov: through lane
-        a: through lane
-      B, 900 m
-        hov: through lane
-        a: through lane
-        bus: no permitted way to the end
-      C, 400 m
-        hov: through lane
-        a: through lane
-        bus: ends, no permitted way to the end
-      D, 500 m
-        hov: through lane
-        a: through lane
-
-    Journeys
-      1. Start, lane hov → Port: 1 lane change, too tight (120 m at most)
-           hov to a in Gap
-      2. Start, lane a → Port: no lane changes
-
-    Weaves of 600 m or less
-      none
-
-    Movements without 200 m for each lane change
-      Start → Depot: no permitted way
-
-    """)
-}
-
-test "a change can't run on where only one of its lanes is bridged" with scenarios {
-  text = """
-    section "A" 500m a : b
-    feed a
-    feed b bridge
-    section "B" 150m a : b
-    feed a
-    section "C" 600m a
-    feed a
-    section "D" 90m a : x
-    feed a
-    exit right "Farm" from x
-    section "E" 300m a
-    """
-  expect_report(200, text, """
-    Lanes, from left to right
-      A, 500 m
-        a: through lane
-        b: 1 lane change to stay on
-      B, 150 m
-        a: through lane
-        b: ends, 1 lane change to stay on
-      C, 600 m
-        a: through lane
-      D, 90 m
-        a: through lane
-        x: exit only, 1 lane change to stay on
-      E, 300 m
-        a: through lane
-
-    Journeys
-      1. Start, lane a → End: no lane changes
-      2. Start, lane b → End: 1 lane change
-           b to a in A, from 300 m to 500 m
-
-    Weaves of 600 m or less
-      none
-
-    Movements without 200 m for each lane change
-      Start → Farm: 1 lane change, too tight (90 m at most)
-
-    """)
-}
-
-test "two journeys in one lane go different ways if only one has room to change" with scenarios {
-  text = """
-    section "A" 900m a : b
-    feed a b
-    entrance right "Mill" to b
-    section "B" 120m a : b
-    feed a b
-    section "C" 500m a | b
-    feed a b
-    section "D" 800m a : m : b
-    feed a
-    section "E" 300m a
-    """
-  expect_report(200, text, """
-    Lanes, from left to right
-      A, 900 m
-        a: through lane
-        b: 1 lane change to stay on
-      B, 120 m
-        a: through lane
-        b: 1 lane change to stay on
-      C, 500 m
-        a: through lane
-        b: 2 lane changes to stay on
-      D, 800 m
-        a: through lane
-        m: ends, 1 lane change to stay on
-        b: ends, 2 lane changes to stay on
-      E, 300 m
-        a: through lane
-
-    Journeys
-      1. Start, lane a → End: no lane changes
-      2. Start, lane b → End: 1 lane change
-           b to a in B, from 820 m to 1020 m
-      3. Mill → End: 2 lane changes
-           b to m in D, from 1920 m to 2120 m
-           m to a in D, from 2120 m to 2320 m
-
-    Weaves of 600 m or less
-      none
-
-    Movements without 200 m for each lane change
-      none
-
-    """)
-}
-
-test "a journey keeps out of an express lane that forks off on its left" with scenarios {
-  text = """
-    section "A" 900m a : b
-    feed a a b to e a b
-    section "B" 800m e || a : b
-    feed e a b
-    section "C" 500m e : m : a : b
-    journey from start lane a to end lane m
-    """
-  expect_report(none, text, """
-    Lanes, from left to right
-      A, 900 m
-        a: through lane
-        b: through lane
-      B, 800 m
-        e: through lane
-        a: through lane
-        b: through lane
-      C, 500 m
-        e: through lane
-        m: continues to the end
-        a: through lane
-        b: through lane
-
-    Journeys
-      1. Start, lane a → End, lane m: 1 lane change
-           a to m in C
-
-    Weaves of 600 m or less
-      none
-
-    """)
-}
-
-test "journeys keep straight on between forks to either side" with scenarios {
-  text = """
-    section "A" 600m a : b
-    feed a a b b to e a b x
-    section "B" 700m e | a : b | x
-    feed e a b x
-    section "C" 500m e : m : a : b : n : x
-    journey from start lane a to end lane m
-    journey from start lane b to end lane n
-    """
-  expect_report(none, text, """
-    Lanes, from left to right
-      A, 600 m
-        a: through lane
-        b: through lane
-      B, 700 m
-        e: through lane
-        a: through lane
-        b: through lane
-        x: through lane
-      C, 500 m
-        e: through lane
-        m: continues to the end
-        a: through lane
-        b: through lane
-        n: continues to the end
-        x: through lane
-
-    Journeys
-      1. Start, lane a → End, lane m: 1 lane change
-           a to m in C
-      2. Start, lane b → End, lane n: 1 lane change
-           b to n in C
-
-    Weaves of 600 m or less
-      none
-
-    """)
-}
-
-test "the straight branch is the one that's drawn so, whatever its name" with scenarios {
-  text = """
-    section "A" 600m a : b : c
-    feed a a b c to a n b c
-    section "B" 700m a | n : b : c
-    feed a n b c
-    section "C" 500m a : m : n : b : c
-    journey from start lane a to end lane m
-    """
-  expect_report(none, text, """
-    Lanes, from left to right
-      A, 600 m
-        a: through lane
-        b: through lane
-        c: through lane
-      B, 700 m
-        a: through lane
-        n: through lane
-        b: through lane
-        c: through lane
-      C, 500 m
-        a: through lane
-        m: continues to the end
-        n: through lane
-        b: through lane
-        c: through lane
-
-    Journeys
-      1. Start, lane a → End, lane m: 1 lane change
-           n to m in C
-
-    Weaves of 600 m or less
-      none
-
-    """)
-}
-
-test "a journey takes the left branch if none is straight" with scenarios {
-  text = """
-    section "A" 600m a : b : c
-    feed a a b c to p q b c
-    section "B" 700m p : q | n : b : c
-    feed p q n b c
-    section "C" 500m p : m : q | n : b : c
-    journey from start lane a to end lane m
-    """
-  expect_report(none, text, """
-    Lanes, from left to right
-      A, 600 m
-        a: through lane
-        b: through lane
-        c: through lane
-      B, 700 m
-        p: through lane
-        q: through lane
-        n: continues to the end
-        b: through lane
-        c: through lane
-      C, 500 m
-        p: through lane
-        m: continues to the end
-        q: through lane
-        n: continues to the end
-        b: through lane
-        c: through lane
-
-    Journeys
-      1. Start, lane a → End, lane m: 1 lane change
-           p to m in C
-
-    Weaves of 600 m or less
-      none
-
-    """)
-}
-
-test "a journey with room keeps straight on at a fork" with scenarios {
-  text = """
-    section "A" 900m a : b
-    feed a a b to e a b
-    section "B" 800m e || a : b
-    feed e a b
-    section "C" 500m e : m : a : b
-    journey from start lane a to end lane m
-    """
-  expect_report(200, text, """
-    Lanes, from left to right
-      A, 900 m
-        a: through lane
-        b: through lane
-      B, 800 m
-        e: through lane
-        a: through lane
-        b: through lane
-      C, 500 m
-        e: through lane
-        m: continues to the end
-        a: through lane
-        b: through lane
-
-    Journeys
-      1. Start, lane a → End, lane m: 1 lane change
-           a to m in C, from 2000 m to 2200 m
-
-    Weaves of 600 m or less
-      none
-
-    Movements without 200 m for each lane change
-      none
-
-    """)
-}
-
-test "a journey that's too tight keeps straight on at a fork" with scenarios {
-  text = """
-    section "A" 900m a : b
-    feed a a b to e a b
-    section "B" 800m e || a : b
-    feed e a b
-    section "C" 150m e : m : a : b
-    journey from start lane a to end lane m
-    """
-  expect_report(200, text, """
-    Lanes, from left to right
-      A, 900 m
-        a: through lane
-        b: through lane
-      B, 800 m
-        e: through lane
-        a: through lane
-        b: through lane
-      C, 150 m
-        e: through lane
-        m: continues to the end
-        a: through lane
-        b: through lane
-
-    Journeys
-      1. Start, lane a → End, lane m: 1 lane change, too tight (150 m at most)
-           a to m in C
-
-    Weaves of 600 m or less
-      none
-
-    Movements without 200 m for each lane change
-      none
-
-    """)
-}
-
-test "a weave that solid lines squeeze into 100 m is found, though its ramps are 900 m apart"
-    with scenarios {
-  text = """
-    section "A" 500m a : b
-    feed a b
-    entrance right "On" to x
-    section "B" 400m a : b | x
-    feed a b x
-    section "Gap" 100m a : b : x
-    feed a b x
-    section "C" 400m a : b | x
-    feed a b
-    exit right "Off" from x
-    section "D" 500m a : b
-    journey from "On" to end
-    journey from start to "Off"
-    """
-  expect_report(none, text, """
-    Lanes, from left to right
-      A, 500 m
-        a: through lane
-        b: through lane
-      B, 400 m
-        a: through lane
-        b: through lane
-        x: 1 lane change to stay on
-      Gap, 100 m
-        a: through lane
-        b: through lane
-        x: 1 lane change to stay on
-      C, 400 m
-        a: through lane
-        b: through lane
-        x: exit only, no permitted way to the end
-      D, 500 m
-        a: through lane
-        b: through lane
-
-    Journeys
-      1. On → End: 1 lane change
-           x to b in Gap
-      2. Start → Off: 1 lane change
-           b to x in Gap
-
-    Weaves of 600 m or less
-      On → Off: 100 m weave
-
-    """)
-}
-
-test "a weave runs from the first section where its streams meet to the last" with scenarios {
-  text = """
-    section "A" 500m a : b
-    feed a b
-    entrance right "On" to x
-    section "B" 150m a : b || x
-    feed a b x
-    section "C" 200m a : b : x
-    feed a b x
-    section "D" 100m a : b | x
-    feed a b x
-    section "E" 200m a : b : x
-    feed a b x
-    section "F" 300m a : b | x
-    feed a b
-    exit right "Off" from x
-    section "G" 500m a : b
-    """
-  expect_report(none, text, """
-    Lanes, from left to right
-      A, 500 m
-        a: through lane
-        b: through lane
-      B, 150 m
-        a: through lane
-        b: through lane
-        x: 1 lane change to stay on
-      C, 200 m
-        a: through lane
-        b: through lane
-        x: 1 lane change to stay on
-      D, 100 m
-        a: through lane
-        b: through lane
-        x: 1 lane change to stay on
-      E, 200 m
-        a: through lane
-        b: through lane
-        x: 1 lane change to stay on
-      F, 300 m
-        a: through lane
-        b: through lane
-        x: exit only, no permitted way to the end
-      G, 500 m
-        a: through lane
-        b: through lane
-
-    Journeys
-      1. Start, lane a → End: no lane changes
-      2. Start, lane b → End: no lane changes
-      3. On → End: 1 lane change
-           x to b in E
-
-    Weaves of 600 m or less
-      On → Off: 500 m weave
-
-    """)
-}
-
-test "a solid line that doesn't part two streams doesn't shorten their weave" with scenarios {
-  text = """
-    # The solid line in B doesn't part On's traffic from lane b's. See sheet#2.
-    section "A" 500m a : b
-    feed a b   #both go on
-    entrance right "On" to x
-    section "B" 400m a | b : x
-    feed a b
-    section "C" 300m a : b
-    feed a b
-    exit left "Exit#4" from a
-    section "D" 500m a : b
-    """
-  expected = """
-    Lanes, from left to right
-      A, 500 m
-        a: through lane
-        b: through lane
-      B, 400 m
-        a: through lane
-        b: through lane
-        x: ends, 1 lane change to stay on
-      C, 300 m
-        a: through lane
-        b: through lane
-      D, 500 m
-        a: through lane
-        b: through lane
-
-    Journeys
-      1. Start, lane a → End: no lane changes
-      2. Start, lane b → End: no lane changes
-      3. On → End: 1 lane change
-           x to b in B
-
-    Weaves of 700 m or less
-      On → Exit#4: 700 m two-sided weave
-
-    """
-  with_tool(() => {
-    write_file("plan", text)
-    expect run_command("plan --report --short 700") == CommandResult { stdout: expected }
+    expect run_command("plan --report {options}") == CommandResult { stdout: expected }
   })
 }
