@@ -1,6 +1,7 @@
 // Checks in the SVG that a journey can be followed under a bridge. test/bridges.sh has the pixels.
-import ./drawings { Drawing, Sweep }
+import ./drawings { Drawing }
 import ./samples
+import ./traces { Piece }
 
 test "a journey shows through a bridge that covers all of its feed" {
   drawing = drawings.of_plan("""
@@ -18,17 +19,9 @@ test "a journey shows through a bridge that covers all of its feed" {
   expect drawing.lines.all(marking => marking.order < faint.order)
 }
 
-// One curve of a journey's line. `order` is its place in the file.
-data Piece { sweep: Sweep, colour: Text, is_dotted: Bool, order: Int }
-
-fn pieces(drawing: Drawing, class: Str) -> List<Piece> {
-  (drawing.all("path", class) + drawing.all("path", "{class} tight")).flat_map(path => {
-    (colour, is_dotted) = (path.get("stroke"), path.get("class") != class)
-    path.sweeps().map(sweep => Piece { sweep, colour, is_dotted, order: path.order })
-  })
+fn look_alike(one: Piece, other: Piece) -> Bool {
+  one.sweep == other.sweep and one.colour == other.colour and one.is_dotted == other.is_dotted
 }
-
-fn Piece.looks_like(self, other: Piece) -> Bool { self == Piece { ..other, order: @order } }
 
 // Says whether pavement or a line is painted after a piece, anywhere along its length.
 fn is_painted_over(drawing: Drawing, piece: Piece) -> Bool {
@@ -48,10 +41,11 @@ test "whatever could be painted over a journey, one faint copy of its line lies 
     drawings.of(samples.cramped_sketch(seed), room: 1 + Int(seed % 8)),
   ]
   for drawing in all {
-    var faint = pieces(drawing, "faint")
+    var faint = traces.pieces_of(drawing, "faint")
     expect faint.all(piece => not is_painted_over(drawing, piece))
-    for piece in pieces(drawing, "journey").filter(each => is_painted_over(drawing, each)) {
-      at = faint.find_where(each => each.looks_like(piece)) else panic("a journey is hidden")
+    for piece in traces.pieces_of(drawing, "journey")
+        .filter(each => is_painted_over(drawing, each)) {
+      at = faint.find_where(each => look_alike(each, piece)) else panic("a journey is hidden")
       _ = faint.remove(at)
     }
 

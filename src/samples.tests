@@ -145,6 +145,12 @@ pub fn batch(seed: u64) -> List<Sketch> {
   List.filled_by(4, extra => random_sketch(seed +% u64(extra)))
 }
 
+// Most random plans list their journeys, so this adds one that has the usual ones.
+pub fn batch_with_usual(seed: u64) -> List<Sketch> {
+  all = batch(seed)
+  all + [Sketch { ..all[0], errands: [] }]
+}
+
 pub fn random_plan(seed: u64) -> Text { random_sketch(seed).text() }
 
 pub fn random_road(seed: u64) -> Road { road_of(random_sketch(seed)) }
