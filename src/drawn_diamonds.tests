@@ -53,7 +53,9 @@ test "a diamond is where its journey crosses a dashed line, and no other passes 
   )
 }
 
-test "that holds however many journeys cross the same lines, in either direction" (seed: u64) {
+test "diamonds keep to their own lines when up to 40 journeys cross in either direction" (
+  seed: u64,
+) {
   var rng = random.new(seed)
   section = Stretch { name: "S", length: 1, lanes: ["a", "b", "c", "d"], markings: [":", ":", ":"] }
   errands = List.filled_by(1 + rng.below(40), _ => {

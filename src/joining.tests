@@ -73,7 +73,7 @@ fn every_link(name: Str, level: Int) -> List<Link> {
   links
 }
 
-test "every two lines between sections of two lanes, on the same level and on different ones" {
+test "any two lines between sections of two lanes are refused exactly if they cross or repeat" {
   (first_level, second_level) = each((0, 0), (0, 1), (1, 0), (1, 1), (1, 2))
   section = Stretch { name: "S", length: 1, lanes: ["a", "b"], markings: [":"] }
 

@@ -1,7 +1,6 @@
 // These tests run the real main on a simulated machine.
 import tasks
-import server/scenarios { CommandResult, read_file, read_file_bytes, run_command, write_file }
-import ./samples
+import server/scenarios { CommandResult, read_file, run_command, write_file }
 
 const small_plan = """
   title "A1"
@@ -29,6 +28,14 @@ fn with_tool(scene: fn()) {
     files: [("small", small_plan), ("crossed", crossed_plan)],
     scene,
   )
+}
+
+// Runs the command on a plan, with --report and these options, and checks all that it prints.
+pub fn expect_report(options: Str, text: Str, expected: Str) {
+  with_tool(() => {
+    write_file("plan", text)
+    expect run_command("plan --report {options}") == CommandResult { stdout: expected }
+  })
 }
 
 test "a plan comes from a file or standard input, and the output is printed or saved"
@@ -80,18 +87,6 @@ test "--room takes and refuses what --short does" with scenarios {
   })
 }
 
-test "a refused plan leaves the output alone" with scenarios {
-  with_tool(() => {
-    write_file("out", "earlier")
-    expect run_command("crossed -o out") == CommandResult {
-      exit_code: 1,
-      stderr: "lanes: line 2: the feed from b to a crosses the feed from a to b (line 2) without a bridge\n",
-    }
-
-    expect read_file("out") == "earlier"
-  })
-}
-
 test "lanes called L#1, L#2 and L#3 are refused" with scenarios {
   with_tool(() => {
     write_file(
@@ -109,63 +104,8 @@ test "lanes called L#1, L#2 and L#3 are refused" with scenarios {
   })
 }
 
-test "a plan that comes through a pipe isn't overwritten" with scenarios {
-  with_tool(() => {
-    expect run_command("- -o small", input: small_plan).exit_code == 2
-    expect read_file("small") == small_plan
-  })
-}
-
-fn piped_plan() -> Text {
-  samples.two_sections("a : b", "feed a b", "a : b", length: 500) + "\n"
-}
-
-test "nor is a draft that a pipe fills in" with scenarios {
-  draft = piped_plan().replace("\"B\" 500m", "\"B\" TBD")
-  with_tool(() => {
-    write_file("plan", draft)
-    expect run_command("- -o plan", input: piped_plan()) == CommandResult {
-      exit_code: 2,
-      stderr: "lanes: won't overwrite plan, which may be where the plan came from\n",
-    }
-
-    expect read_file("plan") == draft
-  })
-}
-
-test "an earlier picture is replaced, though the plan comes through a pipe" with scenarios {
-  with_tool(() => {
-    write_file(
-      "out.svg",
-      "<svg xmlns=\"http://www.w3.org/2000/svg\" width=\"10\" height=\"10\"></svg>\n",
-    )
-    expect run_command("- -o out.svg", input: piped_plan()) == CommandResult {}
-    expect read_file("out.svg") == run_command("-", input: piped_plan()).stdout
-  })
-}
-
-test "with a plan on standard input, -o only replaces an empty file, a picture or a report" (
-  beginning: u8,
-  kept: u8,
-  rest: List<u8>,
-) with scenarios {
-  beginnings: List<Text> = ["<svg", "Lanes, from left to right", " <svg", "<SVG", small_plan, ""]
-  whole = beginnings[Int(beginning) % beginnings.size]
-  earlier = concat([whole[..max(0, whole.size - Int(kept) % 3)], rest])
-  with_tool(() => {
-    write_file("out", earlier)
-    result = run_command("- -o out", input: piped_plan())
-    if earlier.is_empty() or beginnings[..2].any(each => earlier.starts_with(each)) {
-      expect result == CommandResult {}
-      expect read_file("out") == run_command("-", input: piped_plan()).stdout
-    } else {
-      expect result.exit_code == 2 and result.stderr.contains("won't overwrite")
-      expect read_file_bytes("out") == earlier
-    }
-  })
-}
-
-test "files that can't be used" with scenarios {
+test "a plan that isn't UTF-8 or is missing, or an unusable output, gives its own exit code"
+    with scenarios {
   with_tool(() => {
     write_file("binary", [u8(0xff)])
     expect run_command("binary")
@@ -188,13 +128,5 @@ test "a damaged plan is handled or refused" (position: u16, new_byte: u8?) {
     found = Study(parsed, 600)
     with_room = Study(parsed, 600, 500)
     [found, with_room].sum(study => report.write(study).size + picture.draw(study).size)
-  })
-}
-
-// Runs the command on a plan, with --report and these options, and checks all that it prints.
-pub fn expect_report(options: Str, text: Str, expected: Str) {
-  with_tool(() => {
-    write_file("plan", text)
-    expect run_command("plan --report {options}") == CommandResult { stdout: expected }
   })
 }

@@ -69,7 +69,7 @@ test "a crossing is refused unless it's bridged" {
   expect joint_refusal("feed a to b bridge\nfeed b to a bridge 2") == "accepted"
 }
 
-test "other mistakes in connections" {
+test "a missing, repeated or badly written connection is refused at its line" {
   expect joint_refusal("") == "3: no lane of section \"A\" feeds this one"
   expect joint_refusal("feed c to a") == "2: section \"A\" has no lane c"
   expect joint_refusal("feed a\nentrance left \"X\" to c") == "3: section \"B\" has no lane c"
@@ -86,7 +86,7 @@ test "other mistakes in connections" {
     == "2: expected a bridge's level, from 1 to 255, but found {level}"
 }
 
-test "mistakes in sections, and in the plan as a whole" {
+test "a badly written section, or a plan that's empty or out of order, is refused at its line" {
   expect plan_refusal("# empty") == "1: the plan has no sections"
   expect plan_refusal("feed a") == "1: a connection needs a section before it"
   expect plan_refusal("section \"A\" 1m a\nfeed a") == "2: a connection needs a section after it"

@@ -20,7 +20,7 @@ const sample = """
   journey from "Mill" to end lane a
   """
 
-test "the whole report" {
+test "a report gives the title, the lanes, the journeys and the weaves" {
   expect write(Study(plan.parse(sample), 600)) == """
     A1
 
@@ -72,7 +72,7 @@ fn findings(text: Str) -> List<Text> {
   study.routes.map(route => route.outcome.text()) + study.weaves.map(weave => weave.summary())
 }
 
-test "the examples" {
+test "the ring road and the cloverleaf have their lane changes and weaves" {
   expect findings(ring_road) == [
     "no lane changes",
     "2 lane changes",

@@ -43,7 +43,7 @@ test "three changes in 550 m are too tight for 200 m each" with scenarios {
     """)
 }
 
-test "changes run across the cuts in a section" with scenarios {
+test "lane changes with room run on from one short section into the next" with scenarios {
   text = """
     section "A" 800m a : b : c
     feed a b c

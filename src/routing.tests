@@ -46,7 +46,7 @@ test "a journey starts in the leftmost lane, even if only another runs straight"
     == [(0, 0), (0, 0)]
 }
 
-test "a change is still put off, even if that means taking a branch that bends" {
+test "a change is put off, even if that means taking a branch that bends" {
   road = two_sections("a : b | c", "feed a a b c to e a b c", "e : m : n | a | b | c")
   expect way_through(road, [0], [1, 4]) == [(0, 0), (0, 1)]
 }

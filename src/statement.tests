@@ -37,7 +37,7 @@ test "a name is closed, printable and not blank" {
   expect blank.name() fails Mistake { message: "a name can't be blank", .. }
 }
 
-test "a lane's name can't be blank either" {
+test "a lane's name can't be blank" {
   expect Statement(1, "a : \u{a0}") fails Mistake { message: "a name can't be blank", .. }
 }
 

@@ -30,7 +30,7 @@ test "an entrance and then an exit make a weave, if they're close enough" {
   expect kinds(enters, "a : b : c", leaves, 399) == []
 }
 
-test "an exit and then an entrance don't" {
+test "an exit and then an entrance make no weave" {
   expect kinds(`exit right "Out" from b`, "a : b", `entrance right "In" to b`) == []
 }
 
@@ -38,7 +38,7 @@ test "traffic that a solid line keeps apart doesn't weave" {
   expect kinds(enters, "a : b | c", leaves) == []
 }
 
-test "a bridge takes the crossing away" {
+test "a bridge that keeps two streams apart takes their weave away" {
   expect kinds(enters, "a : b : c", "feed c to b bridge\nexit right \"Out\" from b c") == []
   expect kinds(enters, "a : b : c", `exit right "Out" from b c`) == ["weave"]
 }
