@@ -87,6 +87,99 @@ test "--room takes and refuses what --short does" with scenarios {
   })
 }
 
+fn expect_refusal(options: Str, text: Str, message: Str) {
+  with_tool(() => {
+    write_file("plan", text)
+    expect run_command("plan {options}")
+      == CommandResult { exit_code: 1, stderr: "lanes: {message}\n" }
+  })
+}
+
+test "an exit that crosses a lane without a bridge is refused" with scenarios {
+  text = """
+    section "A" 500m a : b
+    feed a b
+    exit left "Port" from b
+    section "B" 500m a : b
+    """
+  expect_refusal(
+    "--report",
+    text,
+    `line 3: exit "Port" crosses the feed from a to a (line 2) without a bridge`,
+  )
+}
+
+test "two bridges that cross on one level are refused" with scenarios {
+  text = """
+    section "A" 500m a | b | c
+    feed b
+    feed a to c bridge
+    feed c to a bridge
+    section "B" 500m a | b | c
+    journey from start lane a to end lane c
+    journey from start lane a to end lane a
+    """
+  expect_refusal(
+    "--report",
+    text,
+    `line 4: the feed from c to a crosses the feed from a to c (line 3) on the same level: put one on a higher bridge`,
+  )
+}
+
+test "a journey whose exit comes before its entrance is refused" with scenarios {
+  text = """
+    section "A" 500m a
+    feed a
+    exit right "Off" from a
+    section "B" 500m a
+    feed a
+    entrance right "On" to a
+    section "C" 500m a
+    journey from "On" to "Off"
+    """
+  expect_refusal("", text, `line 8: exit "Off" doesn't come after entrance "On"`)
+}
+
+test "standard input may have a byte-order mark and CR LF, and a higher bridge may cross another"
+    with scenarios {
+  text = """
+    title "A1, northbound"
+    section "A" 500m a | b | c
+    feed b
+    feed a to c bridge
+    feed c to a bridge 2
+    section "B" 500m a | b | c
+    journey from start lane a to end lane c
+    journey from start lane a to end lane a
+
+    """
+  expected = """
+    A1, northbound
+
+    Lanes, from left to right
+      A, 500 m
+        a: through lane
+        b: through lane
+        c: through lane
+      B, 500 m
+        a: through lane
+        b: through lane
+        c: through lane
+
+    Journeys
+      1. Start, lane a → End, lane c: no lane changes
+      2. Start, lane a → End, lane a: no permitted way
+
+    Weaves of 600 m or less
+      none
+
+    """
+  input = "\u{feff}" + text.replace("\n", "\r\n")
+  with_tool(() => {
+    expect run_command("- --report", input: input) == CommandResult { stdout: expected }
+  })
+}
+
 test "lanes called L#1, L#2 and L#3 are refused" with scenarios {
   with_tool(() => {
     write_file(

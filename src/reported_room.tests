@@ -241,3 +241,56 @@ test "two journeys in one lane go different ways if only one has room to change"
 
     """)
 }
+
+test "one report has a journey with room, one that's too tight and one with no way" with scenarios {
+  text = """
+    section "A" 300m a : b | bus
+    feed a b bus
+    entrance left "Link" to x
+    section "B" 1m x : a : b | bus
+    feed a b bus
+    exit right "Market" from b bridge
+    section "C" 400m a : b | bus
+    feed a b
+    exit right "Depot" from bus
+    section "D" 200m a : b
+    journey from start lane a to "Market"
+    journey from "Link" to "Market"
+    journey from "Link" to "Depot"
+    """
+  expect_report("--room 150", text, """
+    Lanes, from left to right
+      A, 300 m
+        a: through lane
+        b: through lane
+        bus: no permitted way to the end
+      B, 1 m
+        x: ends, 1 lane change to stay on
+        a: through lane
+        b: through lane
+        bus: no permitted way to the end
+      C, 400 m
+        a: through lane
+        b: through lane
+        bus: exit only, no permitted way to the end
+      D, 200 m
+        a: through lane
+        b: through lane
+
+    Journeys
+      1. Start, lane a → Market: 1 lane change
+           a to b in B, from 151 m to 301 m
+      2. Link → Market: 2 lane changes, too tight (0 m at most)
+           x to b in B
+      3. Link → Depot: no permitted way
+
+    Weaves of 600 m or less
+      Link → Market: 1 m two-sided weave
+
+    Movements without 150 m for each lane change
+      Link → Market: 2 lane changes, too tight (0 m at most)
+      Link → Depot: no permitted way
+      Link → End: 1 lane change, too tight (1 m at most)
+
+    """)
+}

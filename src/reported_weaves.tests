@@ -151,3 +151,51 @@ test "a solid line that doesn't part two streams doesn't shorten their weave" wi
 
     """)
 }
+
+test "two entrances each have a weave in one gap of a solid line" with scenarios {
+  text = """
+    section "A" 500m a : b
+    feed a b
+    entrance right "P" to x
+    section "B" 900m a : b | x
+    feed a b x
+    entrance right "Q" to x
+    section "C" 900m a : b | x
+    feed a b x
+    section "Gap" 250m a : b : x
+    feed a b
+    exit right "Off" from x
+    section "D" 500m a : b
+    journey from "P" to end
+    """
+  expect_report("--short 250", text, """
+    Lanes, from left to right
+      A, 500 m
+        a: through lane
+        b: through lane
+      B, 900 m
+        a: through lane
+        b: through lane
+        x: 1 lane change to stay on
+      C, 900 m
+        a: through lane
+        b: through lane
+        x: 1 lane change to stay on
+      Gap, 250 m
+        a: through lane
+        b: through lane
+        x: exit only, 1 lane change to stay on
+      D, 500 m
+        a: through lane
+        b: through lane
+
+    Journeys
+      1. P → End: 1 lane change
+           x to b in Gap
+
+    Weaves of 250 m or less
+      P → Off: 250 m weave
+      Q → Off: 250 m weave
+
+    """)
+}
