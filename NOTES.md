@@ -18,7 +18,7 @@
 
 ### Plans
 - A line ends with LF or CR LF, and any other line break between two pieces of text is refused. A no-break space doesn't part words, so a `#` straight after one is refused.
-- Every section after the first needs a feed, and no connection can come before the first section or after the last.
+- Every section after the first needs a feed. No connection can be listed twice, or come before the first section or after the last.
 - An entrance and an exit on the same side, between the same two sections, always cross, so one needs a bridge.
 - Names are unique among a section's lanes, among the entrances and among the exits. A name can't be blank or invisible, or hold a double quote or a control character, and no lane is called `to` or `bridge`.
 - A length is a whole number of metres up to a billion, and a bridge's level is at most 255.
